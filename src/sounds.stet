@@ -31,6 +31,12 @@ pub fn Inventory.new(take features: List<Feature>) -> Inventory {
   Inventory { features, sounds: [] }
 }
 
+pub fn Inventory.add_feature(edit self, take feature: Feature) {
+  require @sounds.is_empty()
+
+  @features.push(feature)
+}
+
 pub fn Inventory.declare(edit self, take sound: Sound) {
   clash = @sounds.find_where(had => had.symbol == sound.symbol or had.choices == sound.choices)
   if clash is some(by) { fail Taken { by } }

@@ -1,0 +1,266 @@
+// Reads the notation for features, sounds and classes, on which the rest of a file builds.
+import bitset { BitSet }
+import scan { Scanner }
+import ./patterns { Item, Variable }
+import ./sounds { Feature, Inventory, Sound, SoundId, Taken, Value, find_value, unset, with_values }
+import ./words { Position }
+
+// A set of sounds. If it was written as a list, a rule can pair it with another list.
+pub data Class { sounds: BitSet, listed: List<SoundId>? = none }
+
+// All that has been given a name so far.
+pub data Names { inventory: Inventory = Inventory([]), classes: Map<Text, Class> = Map() }
+
+// What's written between square brackets. `without` has the values after a minus, such as -labial,
+// that don't say what the feature's value is.
+pub data Brackets {
+  values: List<Value> = [],
+  without: List<Value> = [],
+  positions: List<(Position, Bool)> = [],
+  variables: List<Variable> = [],
+}
+
+const punctuation = "[]\{}()#.,/>→*$@:;+∅ˈ"
+
+fn is_name_char(char: Char) -> Bool { not char.is_space() and not punctuation.contains("{char}") }
+
+// Skips any spaces, and returns where the next token starts.
+pub fn token_start(edit line: Scanner) -> Size {
+  _ = line.skip_to_token()
+  line.offset()
+}
+
+pub fn read_name(edit line: Scanner, what: Str) -> Text {
+  start = token_start(edit line)
+  name = line.eat_chars_while(char => is_name_char(char))
+  if name.is_empty() or name.starts_with("-") { fail line.error_at(start, "expected {what}") }
+  name
+}
+
+// Reads `voiced`, or `place: labial velar`.
+pub fn Names.read_feature(edit self, edit line: Scanner) {
+  name = @read_new_feature_name(edit line, [])
+  var values = List<Text>()
+  if line.eat_token(":") {
+    while values.is_empty() or line.skip_to_token() is not none {
+      values.push(@read_new_feature_name(edit line, values + [name]))
+    }
+  } else {
+    values.push(name)
+  }
+
+  @inventory.add_feature(Feature { name, values })
+}
+
+fn Names.read_new_feature_name(self, edit line: Scanner, on_this_line: [Text]) -> Text {
+  start = token_start(edit line)
+  name = read_name(edit line, "a name")
+  if position_named(name) is not none {
+    fail line.error_at(start, "`{name}` is built in, as a position in the word")
+  }
+
+  is_known = @feature_named(name) is not none or find_value(@inventory.features, name) is not none
+  if is_known or on_this_line.has(name) { fail line.error_at(start, "`{name}` is declared twice") }
+  name
+}
+
+fn Names.feature_named(self, name: Str) -> Size? {
+  @inventory.features.find_where(feature => feature.name == name)
+}
+
+fn position_named(name: Str) -> Position? {
+  Position.all.first_where(position => position.label == name)
+}
+
+// Reads `p: [labial stop]`, or `b: p[voiced]`.
+pub fn Names.read_sound(edit self, edit line: Scanner) {
+  start = token_start(edit line)
+  symbol = @read_new_symbol(edit line)
+  line.expect_token(":")
+  var base = List.filled(@inventory.features.size, Size(unset))
+  if line.skip_to_token() != '[' { base = @inventory.sounds[@read_symbol(edit line)].choices }
+
+  brackets_start = token_start(edit line)
+  brackets = @read_brackets(edit line)
+  if brackets != (Brackets { values: brackets.values }) {
+    fail line.error_at(brackets_start, "a sound is declared by the values that it has, and no more")
+  }
+
+  @inventory.declare(Sound { symbol, choices: with_values(base, brackets.values) }) catch Taken(e) {
+    twin = @inventory.sounds[e.by].symbol
+    fail line.error_at(start, "`{symbol}` has the same features as `{twin}`")
+  }
+}
+
+// Reads `V: [vowel]`, or `P: {p t k}`.
+pub fn Names.read_class(edit self, edit line: Scanner) {
+  name = @read_new_symbol(edit line)
+  line.expect_token(":")
+  class = @read_sounds(edit line)
+  @classes[name] = class
+}
+
+fn Names.read_new_symbol(self, edit line: Scanner) -> Text {
+  start = token_start(edit line)
+  symbol = read_name(edit line, "a symbol")
+  if symbol.has('-') or symbol.has('_') or symbol[0] is '0' | '\'' {
+    fail line.error_at(start, "a symbol can't have - or _ in it, or begin with 0 or '")
+  }
+
+  if @classes.has(symbol) or @inventory.sounds.any(sound => sound.symbol == symbol) {
+    fail line.error_at(start, "`{symbol}` is declared twice")
+  }
+
+  symbol
+}
+
+// Reads the longest declared symbol that comes next.
+pub fn Names.read_symbol(self, edit line: Scanner) -> SoundId {
+  sound = @longest_sound(line.rest) else {
+    next = line.peek() else fail line.error("expected a sound")
+    if not is_name_char(next) or next is '_' | '-' { fail line.error("expected a sound") }
+    fail line.error("`{next}` isn't a declared sound")
+  }
+
+  _ = line.eat(@inventory.sounds[sound].symbol)
+  sound
+}
+
+pub fn Names.longest_sound(self, text: Str) -> SoundId? {
+  var longest: SoundId? = none, size = 0
+  for id, sound in @inventory.sounds {
+    if sound.symbol.size > size and text.starts_with(sound.symbol) {
+      longest = id
+      size = sound.symbol.size
+    }
+  }
+
+  longest
+}
+
+// Reads a sound, the name of a class, or a list in braces.
+pub fn Names.read_named(self, edit line: Scanner) -> Class {
+  if line.eat("\{") { return @read_list(edit line) }
+  sound_size = @longest_sound(line.rest).map(id => @inventory.sounds[id].symbol.size) else 0
+  longer = @classes.keys().filter(name => name.size > sound_size and line.rest.starts_with(name))
+  if longer.max_by(name => name.size) is some(name) {
+    _ = line.eat(name)
+    return @classes[name]
+  }
+
+  sound = @read_symbol(edit line)
+  Class { sounds: BitSet.of([sound]), listed: [sound] }
+}
+
+fn Names.read_list(self, edit line: Scanner) -> Class {
+  var union = Class { sounds: BitSet(), listed: [] }
+  loop {
+    if line.skip_to_token() == '{' { fail line.error("a list can't have braces inside it") }
+    member = @read_sounds(edit line)
+    union.sounds.add_all(member.sounds)
+    if edit union.listed is some(so_far) and member.listed is some(more) {
+      so_far.extend(more)
+    } else {
+      union.listed = none
+    }
+
+    if line.eat_token("}") { return union }
+    if line.is_at_end() { fail line.error("expected `}`") }
+    _ = line.eat_token(",")
+  }
+}
+
+// Reads an item that stands for the same sounds wherever in a word they are.
+pub fn Names.read_sounds(self, edit line: Scanner) -> Class {
+  start = token_start(edit line)
+  (item, listed) = @read_item(edit line)
+  if not item.positions.is_empty() or not item.variables.is_empty() {
+    fail line.error_at(start, "a position or a variable can't be used here")
+  }
+
+  Class { sounds: item.sounds, listed: listed.map(all => all.filter(id => item.sounds.has(id))) }
+}
+
+// Reads an item such as `V`, `[stop -voiced]`, `{e o}[stressed]` or `C$1`. Also returns the sounds
+// that it listed, if it listed them.
+pub fn Names.read_item(self, edit line: Scanner) -> (Item, List<SoundId>?) {
+  start = token_start(edit line)
+  var class = Class { sounds: BitSet().complement(@inventory.sounds.size) }
+  if line.peek() is not some('[' | '$') { class = @read_named(edit line) }
+
+  var brackets = Brackets {}
+  if line.peek() == '[' { brackets = @read_brackets(edit line) }
+  if line.peek() == '$' { brackets.variables.push(read_sound_variable(edit line)) }
+
+  fitting = class.sounds.list().filter(id => brackets.admits(@inventory.sounds[id]))
+  if fitting.is_empty() {
+    fail line.error_at(start, "no declared sound matches `{line.text_since(start)}`")
+  }
+
+  Brackets { positions, variables, .. } = take brackets
+  (Item { sounds: BitSet.of(fitting), positions, variables }, class.listed)
+}
+
+fn Brackets.admits(self, sound: Sound) -> Bool {
+  @values.all(value => sound.choices[value.feature] == value.choice)
+    and @without.all(value => sound.choices[value.feature] != value.choice)
+}
+
+pub fn read_sound_variable(edit line: Scanner) -> Variable {
+  line.expect_token("$")
+  number = line.eat_chars_while(char => char.is_digit())
+  if number.is_empty() { fail line.error("expected a number after `$`") }
+  :sound(number)
+}
+
+pub fn Names.read_brackets(self, edit line: Scanner) -> Brackets {
+  line.expect_token("[")
+  var brackets = Brackets {}, features_given = Set<Size>()
+  while not line.eat_token("]") {
+    start = token_start(edit line)
+    if @read_condition(edit line, edit brackets) is some(feature)
+        and not features_given.add(feature) {
+      fail line.error_at(start, "`{@inventory.features[feature].name}` is given twice")
+    }
+
+    _ = line.eat_token(",")
+  }
+
+  brackets
+}
+
+// Reads one word between brackets. If it settles the value of a feature, returns that feature.
+fn Names.read_condition(self, edit line: Scanner, edit brackets: Brackets) -> Size? {
+  start = line.offset()
+  if line.eat("@") {
+    name = read_name(edit line, "a feature")
+    feature = @feature_named(name) else fail line.error_at(start, "`{name}` isn't a feature")
+    brackets.variables.push(:value_of(feature))
+    return feature
+  }
+
+  is_minus = not line.eat("+") and line.eat("-")
+  name = read_name(edit line, "a feature or `]`")
+  if position_named(name) is some(position) {
+    brackets.positions.push((position, not is_minus))
+    return none
+  }
+
+  if is_minus and @feature_named(name) is some(feature) {
+    brackets.values.push(Value { feature, choice: unset })
+    return feature
+  }
+
+  value = find_value(@inventory.features, name) else {
+    if @feature_named(name) is none { fail line.error_at(start, "`{name}` isn't a feature") }
+    fail line.error_at(start, "`{name}` has several values, so name one of them")
+  }
+
+  if is_minus {
+    brackets.without.push(value)
+    return none
+  }
+
+  brackets.values.push(value)
+  value.feature
+}

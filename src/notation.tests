@@ -1,0 +1,57 @@
+import scan
+import ./samples
+
+// Returns the symbols that an item stands for, or what's wrong with it.
+fn meaning(text: Str) -> Text {
+  names = samples.names()
+  var line = scan.new(text)
+  class = names.read_sounds(edit line) catch e { return "{e.column}: {e.message}" }
+  (class.listed else class.sounds.list()).map(id => names.inventory.sounds[id].symbol).join(" ")
+}
+
+test meaning {
+  "[stop +voiced]"          => "b d g"
+  "[stop, -voiced -labial]" => "t k"
+  "[high -place]"           => "i u"
+  "V[back -long]"           => "u o a"
+  "ts"                      => "ts"
+  "Plain"                   => "b d g"
+  `{k, p Plain[velar]}`     => "k p g"
+  `{r [nasal]}`             => "m n ŋ r"
+  "[affricate voiced]"      => "1: no declared sound matches `[affricate voiced]`"
+  "[stop voised]"           => "7: `voised` isn't a feature"
+  "[labial velar]"          => "9: `place` is given twice"
+  "[place]"                 => "2: `place` has several values, so name one of them"
+  "[stop"                   => "6: expected a feature or `]`"
+  `{p t`                    => "5: expected `}`"
+  `{p {t}}`                 => "4: a list can't have braces inside it"
+  "x"                       => "1: `x` isn't a declared sound"
+  "V[stressed]"             => "1: a position or a variable can't be used here"
+}
+
+fn sound_mistake(text: Str) -> Text {
+  var names = samples.names(), line = scan.new(text)
+  names.read_sound(edit line) catch e { return e.message }
+  ""
+}
+
+test sound_mistake {
+  "dz: ts[voiced]" => ""
+  "p: [labial]"    => "`p` is declared twice"
+  "ɡ: k[voiced]"   => "`ɡ` has the same features as `g`"
+  "x: [-labial]"   => "a sound is declared by the values that it has, and no more"
+  "0: [labial]"    => "a symbol can't have - or _ in it, or begin with 0 or '"
+}
+
+fn feature_mistake(text: Str) -> Text {
+  var names = Names {}, line = scan.new(text)
+  names.read_feature(edit line) catch e { return e.message }
+  ""
+}
+
+test feature_mistake {
+  "height: open close" => ""
+  "height: high high"  => "`high` is declared twice"
+  "height:"            => "expected a name"
+  "coda"               => "`coda` is built in, as a position in the word"
+}
