@@ -1,6 +1,9 @@
 // A small inventory that tests share.
 import scan
 import ./notation { Names }
+import ./rule_notation
+import ./syllables { Prosody, StressRule }
+import ./words { Word }
 
 const features = [
   "kind: consonant vowel",
@@ -60,4 +63,19 @@ pub fn names() -> Names {
   }
 
   all
+}
+
+// A syllable begins with one consonant at most, and stress is on the last syllable but one.
+pub fn prosody(all: Names) -> Prosody {
+  Prosody {
+    nuclei: all.classes["V"].sounds,
+    onsets: [[all.classes["C"].sounds]],
+    stress: StressRule { otherwise: :penult },
+  }
+}
+
+pub fn word(all: Names, text: Str) -> Word {
+  var line = scan.new(text)
+  spelling = rule_notation.read_spelling(all, prosody(all), edit line)
+  Word(spelling.sounds, spelling.stressed, prosody(all))
 }
