@@ -33,6 +33,15 @@ pub fn bound_to(bindings: Bindings, variable: Variable) -> Size? {
   (try bindings.first_where(binding => binding.0 == variable)).1
 }
 
+// Returns whether every match gives the variable a value.
+pub fn Pattern.always_binds(self, variable: Variable) -> Bool {
+  @target.any(item => item.variables.has(variable)) or @environments.all(environment => {
+    (environment.before + environment.after).any(
+      term => term is :one(item) and item.variables.has(variable)
+    )
+  })
+}
+
 // Returns what the variables stand for, if the target begins at `start`. Where an environment fits
 // in several ways, the one that takes the fewest sounds next to the target wins.
 pub fn Pattern.match_at(self, word: Word, start: Size, inventory: Inventory) -> Bindings? {

@@ -1,7 +1,8 @@
 // Reads words and rules, in terms of the names that have been declared.
 import scan { Scanner }
-import ./notation { Names, token_start }
-import ./patterns { Environment, Term }
+import ./notation { Brackets, Names, read_sound_variable, token_start }
+import ./patterns { Environment, Item, Pattern, Term, Variable }
+import ./sound_change { Output, Rule, Source }
 import ./sounds { SoundId }
 import ./syllables { Prosody }
 
@@ -25,6 +26,117 @@ pub fn read_spelling(names: Names, prosody: Prosody, edit line: Scanner) -> Spel
   offset = sounds[from..].find_where(sound => prosody.nuclei.has(sound))
     else fail line.error_at(start, "there's no nucleus after the stress mark")
   Spelling { sounds, stressed: from + offset }
+}
+
+// An item of a rule's target, with its sounds in the order written if it was a list.
+data Target { item: Item, listed: List<SoundId>? }
+
+// Reads `TARGET > RESULT / ENVIRONMENTS // EXCEPTIONS`, of which the last two are optional.
+pub fn read_rule(names: Names, edit line: Scanner, repeats: Bool) -> Rule {
+  targets = read_targets(names, edit line)
+  result_start = token_start(edit line)
+  outputs = read_outputs(names, edit line, targets)
+  if targets.is_empty() and outputs.is_empty() {
+    fail line.error_at(result_start, "this rule turns nothing into nothing")
+  }
+
+  has_environments = not line.rest.starts_with("//") and line.eat("/")
+  environments: List<Environment> = if has_environments {
+    read_environments(names, edit line)
+  } else {
+    [Environment {}]
+  }
+
+  exceptions = if line.eat_token("//") { read_environments(names, edit line) } else { [] }
+  pattern = Pattern { target: targets.map(target => target.item), environments, exceptions }
+
+  for output in outputs {
+    if not output.variables().all(variable => pattern.always_binds(variable)) {
+      fail line.error_at(
+        result_start,
+        "a variable in the result has to be in the target too, or in every environment",
+      )
+    }
+  }
+
+  Rule { pattern, outputs, repeats }
+}
+
+fn eat_nothing(edit line: Scanner) -> Bool { line.eat_token("∅") or line.eat_token("0") }
+fn eat_arrow(edit line: Scanner) -> Bool { [">", "->", "→"].any(arrow => line.eat_token(arrow)) }
+
+// Reads as far as the end of the arrow.
+fn read_targets(names: Names, edit line: Scanner) -> List<Target> {
+  var targets = List<Target>()
+  is_insertion = eat_nothing(edit line)
+  while (targets.is_empty() and not is_insertion) or not eat_arrow(edit line) {
+    if is_insertion or line.peek() is none | some('/') { fail line.error("expected `>`") }
+    if line.peek() is some('#' | '.' | '(' | '*') {
+      fail line.error("boundaries and optional sounds go in the environment, after `/`")
+    }
+
+    (item, listed) = names.read_item(edit line)
+    targets.push(Target { item, listed })
+  }
+
+  targets
+}
+
+fn read_outputs(names: Names, edit line: Scanner, targets: [Target]) -> List<Output> {
+  start = line.offset()
+  var outputs = List<Output>(), places = 0
+  while line.skip_to_token() is some(next) and next != '/' {
+    if not eat_nothing(edit line) { outputs.push(read_output(names, edit line, targets, places)) }
+
+    places += 1
+  }
+
+  if places == 0 { fail line.error("expected a result, or ∅ for none") }
+  if places != targets.size
+      and outputs.any(output => output.source is :matched(_) | :paired(_, _)) {
+    fail line.error_at(start, misaligned)
+  }
+
+  outputs
+}
+
+const misaligned =
+  "brackets or a list in the result change the item opposite them, so both sides need as many items"
+
+fn read_output(names: Names, edit line: Scanner, targets: [Target], place: Size) -> Output {
+  source = read_source(names, edit line, targets, place)
+  start = line.offset()
+  brackets = if line.peek() == '[' { names.read_brackets(edit line) } else { Brackets {} }
+  if not brackets.positions.is_empty() {
+    fail line.error_at(start, "a rule can ask about stress and position, but can't set them")
+  }
+
+  if not brackets.without.is_empty() {
+    fail line.error_at(start, "say which value the feature gets, and not which it doesn't")
+  }
+
+  agrees = brackets.variables.filter_map(variable => {
+    if variable is :value_of(feature) { some(feature) } else { none }
+  })
+
+  Output { source, values: brackets.values, agrees }
+}
+
+fn read_source(names: Names, edit line: Scanner, targets: [Target], place: Size) -> Source {
+  if line.peek() == '[' { return :matched(place) }
+  if line.peek() == '$' { return :remembered(read_sound_variable(edit line)) }
+
+  start = line.offset()
+  results = names.read_named(edit line).listed
+    else fail line.error_at(start, "a class in the result has to be a list of sounds")
+  if results is [sound] { return :given(sound) }
+
+  target = targets.get(place) else fail line.error_at(start, misaligned)
+  if target.listed is some(sources) and sources.size == results.size == Set.of(sources).size {
+    return :paired(place, Map.of_pairs(List.filled_by(sources.size, i => (sources[i], results[i]))))
+  }
+
+  fail line.error_at(start, "this list needs a list of {results.size} different sounds opposite it")
 }
 
 // Reads a list such as `V _ V, _ #`.

@@ -1,3 +1,4 @@
+import scan
 import ./samples
 
 fn respelled(text: Str) -> Text {
@@ -16,4 +17,39 @@ test respelled {
   "ˈpaˈta"  => "a word has only one stress mark"
   "paˈt"    => "there's no nucleus after the stress mark"
   ""        => "expected a sound"
+}
+
+fn rule_mistake(text: Str) -> Text {
+  var line = scan.new(text)
+  _ = read_rule(samples.names(), edit line, false) catch e { return "{e.column}: {e.message}" }
+  ""
+}
+
+test "each arrow and each way to write nothing" {
+  expect rule_mistake(each("p>b", "p -> b", "p → ∅", "0>e/#_sC//_st", "p > b // _ #")) == ""
+}
+
+test "a rule that can't be followed is refused where it goes wrong" {
+  expect rule_mistake("p b") == "4: expected `>`"
+  expect rule_mistake("> b") == "1: expected a sound"
+  expect rule_mistake("p >") == "4: expected a result, or ∅ for none"
+  expect rule_mistake("∅ > ∅") == "5: this rule turns nothing into nothing"
+  expect rule_mistake("p > b / V") == "10: expected `_`"
+  expect rule_mistake("p # > b").starts_with("3: boundaries and optional sounds go")
+  expect rule_mistake(each("V n > [long]", "∅ > [long]", "∅ > P")).ends_with(misaligned)
+  expect rule_mistake("p > V") == "5: a class in the result has to be a list of sounds"
+  expect rule_mistake(each(`{p t} > P`, `{p p t} > P`, "[stop voiced] > P"))
+    .ends_with("this list needs a list of 3 different sounds opposite it")
+  expect rule_mistake("V > [stressed]").starts_with("5: a rule can ask about stress")
+  expect rule_mistake("p > [-labial]").starts_with("5: say which value")
+}
+
+test "a variable that a match might leave unbound is refused" {
+  rule = each(
+    "p > $1",
+    "n > [@place] / _ [@place], _ #",
+    "n > [@place] / _ ([@place])",
+    "p > $1 // _ $1",
+  )
+  expect rule_mistake(rule).starts_with("5: a variable in the result")
 }
