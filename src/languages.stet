@@ -1,0 +1,105 @@
+// The family tree. A language holds its own copy of all that it inherited, so running it never
+// involves another language.
+//
+// Within one year, changes come first, then loans, and then splits.
+import ./rule_notation { Spelling }
+import ./sound_change { Rule }
+import ./syllables { Prosody }
+
+pub type Year = Int
+
+// A word of the vocabulary, as it entered the language named `home`. Only a loan has an `arrival`.
+// Its line in the file tells it apart from others with the same meaning.
+pub data Entry { line: Int, meaning: Text, spelling: Spelling, home: Text, arrival: Year? }
+
+pub type Action = rule(Rule) | new_stress | new_onsets
+
+// `prosody` is the one in force from this change on.
+pub data Change {
+  line: Int,
+  name: Text,
+  home: Text,
+  year: Year,
+  action: Action,
+  prosody: Frozen<Prosody>,
+}
+
+// A language in a line of descent. The family's ancestor has no year of its own.
+pub data Stage { name: Text, split: Year? }
+
+// Why something can't be added to the tree.
+pub type Refusal = name_taken | no_such_parent | too_early(split: Year) | out_of_order(latest: Year)
+
+pub type Language {
+  pub readonly stage: Stage,
+  pub readonly ancestors: List<Stage>,
+  first_prosody: Prosody,
+  pub readonly changes: List<Frozen<Change>>,
+  pub readonly entries: List<Frozen<Entry>>,
+}
+
+pub fn Language.name(self) -> Str { @stage.name }
+
+// Returns the prosody that's in force once the first `count` changes have run.
+pub fn Language.prosody_after(self, count: Size) -> read Prosody {
+  if count == 0 { @first_prosody } else { @changes[count - 1].prosody }
+}
+
+// Returns the language as it was at the end of a year.
+pub fn Language.as_of(self, year: Year) -> Language {
+  Language {
+    ..self,
+    changes: @changes.filter(change => change.year <= year),
+    entries: @entries.filter(entry => not (entry.arrival is some(arrival) and arrival > year)),
+  }
+}
+
+fn Language.branch(self, name: Str, year: Year) -> Language {
+  if @stage.split is some(split) and year < split { fail Refusal.too_early(split) }
+  Language { ..@as_of(year), stage: Stage { name, split: year }, ancestors: @ancestors + [@stage] }
+}
+
+fn Language.check_exists_before(self, year: Year) {
+  if @stage.split is some(split) and year <= split { fail Refusal.too_early(split) }
+}
+
+// Languages are written one after another, and only the latest can be added to.
+pub type Family { pub readonly earlier: List<Language>, pub readonly latest: Language }
+
+pub fn Family.new(ancestor: Str, take first_prosody: Prosody) -> Family {
+  stage = Stage { name: ancestor, split: none }
+  latest = Language { stage, ancestors: [], first_prosody, changes: [], entries: [] }
+  Family { earlier: [], latest }
+}
+
+// Every parent comes before its children.
+pub fn Family.languages(self) -> List<Language> { @earlier + [@latest] }
+
+pub fn Family.find(self, name: Str) -> read Language? {
+  if @latest.name() == name { return @latest }
+  @earlier.first_where(language => language.name() == name)
+}
+
+pub fn Family.branch(edit self, name: Str, parent: Str, year: Year) {
+  if @find(name) is not none { fail Refusal.name_taken }
+  child = (@find(parent) else fail Refusal.no_such_parent).branch(name, year)
+  @earlier.push(replace(edit @latest, child))
+}
+
+pub fn Family.add_change(edit self, take change: Change) {
+  require change.home == @latest.name()
+
+  @latest.check_exists_before(change.year)
+  if @latest.changes.last() is some(last) and change.year < last.year {
+    fail Refusal.out_of_order(last.year)
+  }
+
+  @latest.changes.push(Frozen.of(change))
+}
+
+pub fn Family.add_entry(edit self, take entry: Entry) {
+  require entry.home == @latest.name()
+
+  if entry.arrival is some(year) { @latest.check_exists_before(year) }
+  @latest.entries.push(Frozen.of(entry))
+}
