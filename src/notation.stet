@@ -126,7 +126,7 @@ pub fn Names.read_symbol(self, edit line: Scanner) -> SoundId {
   sound
 }
 
-pub fn Names.longest_sound(self, text: Str) -> SoundId? {
+fn Names.longest_sound(self, text: Str) -> SoundId? {
   var longest: SoundId? = none, size = 0
   for id, sound in @inventory.sounds {
     if sound.symbol.size > size and text.starts_with(sound.symbol) {
@@ -185,7 +185,7 @@ pub fn Names.read_sounds(self, edit line: Scanner) -> Class {
 // that it listed, if it listed them.
 pub fn Names.read_item(self, edit line: Scanner) -> (Item, List<SoundId>?) {
   start = token_start(edit line)
-  var class = Class { sounds: BitSet().complement(@inventory.sounds.size) }
+  var class = Class { sounds: @every_sound() }
   if line.peek() is not some('[' | '$') { class = @read_named(edit line) }
 
   var brackets = Brackets {}
@@ -200,6 +200,8 @@ pub fn Names.read_item(self, edit line: Scanner) -> (Item, List<SoundId>?) {
   Brackets { positions, variables, .. } = take brackets
   (Item { sounds: BitSet.of(fitting), positions, variables }, class.listed)
 }
+
+pub fn Names.every_sound(self) -> BitSet { BitSet().complement(@inventory.sounds.size) }
 
 fn Brackets.admits(self, sound: Sound) -> Bool {
   @values.all(value => sound.choices[value.feature] == value.choice)

@@ -1,5 +1,6 @@
 // A small inventory that tests share.
 import scan
+import ./family_file { FamilyFile, read_family }
 import ./notation { Names }
 import ./rule_notation
 import ./syllables { Prosody, StressRule }
@@ -79,3 +80,13 @@ pub fn word(all: Names, text: Str) -> Word {
   spelling = rule_notation.read_spelling(all, prosody(all), edit line)
   Word(spelling.sounds, spelling.stressed, prosody(all))
 }
+
+// The same declarations, as the top of a file.
+pub fn header() -> Text {
+  lines = features.map(text => "feature {text}")
+    + sounds.map(text => "sound {text}")
+    + classes.map(text => "class {text}")
+  "{lines.join("\n")}\nnucleus: V\nstress: penult\n"
+}
+
+pub fn family(languages: Str) -> FamilyFile { read_family(header() + languages) }

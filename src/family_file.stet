@@ -1,0 +1,245 @@
+// Reads the file that describes a family, which has one statement on each line.
+import bitset { BitSet }
+import scan { ParseError, Scanner }
+import unicode
+import ./languages { Action, Change, Entry, Family, Refusal, Year }
+import ./notation { Names, read_name, token_start }
+import ./rule_notation { read_rule, read_spelling }
+import ./sounds { Inventory }
+import ./syllables { Onset, Prosody, StressPlace, StressRule }
+
+pub data FamilyFile { inventory: Inventory, family: Family }
+
+// Fails with the first mistake.
+pub fn read_family(text: Str) -> FamilyFile {
+  var reader = Reader {}
+  lines = text.trim_prefix("\u{feff}").lines()
+  for index, written in lines {
+    // An accented letter is the same sound however the editor encoded it.
+    statement = unicode.nfc(written.cut(';').0).replace("\t", " ").replace("\u{a0}", " ")
+    if statement.is_blank() { continue }
+    var line = scan.new(statement.trim_end())
+    reader.read_statement(edit line, index + 1) catch e { fail ParseError { ..e, line: index + 1 } }
+  }
+
+  family = reader.family else {
+    message = "there's no `language` in this file"
+    fail ParseError { message, offset: 0, line: max(lines.size, 1), column: 1 }
+  }
+
+  FamilyFile { inventory: reader.names.inventory, family }
+}
+
+// `prosody` is the one that the family starts with.
+type Reader {
+  names: Names = Names {},
+  prosody: Prosody = Prosody { nuclei: BitSet(), onsets: [] },
+  seen: Set<Keyword> = Set(),
+  family: Family? = none,
+}
+
+type Keyword =
+  | feature
+  | sound
+  | class
+  | nucleus
+  | heavy
+  | onsets
+  | stress
+  | language
+  | word
+  | borrow
+  | change
+  | repeat
+
+fn Reader.read_statement(edit self, edit line: Scanner, number: Int) {
+  if unicode.char_indices(line.text).first_where(((_, char)) => char.is_unsafe_to_print())
+      is some((at, _)) {
+    fail line.error_at(at, "there's a control character here")
+  }
+
+  start = token_start(edit line)
+  keyword = Keyword.from_name(line.eat_chars_while(char => char is 'a'..='z')) else {
+    choices = Keyword.all.map(each => each.name).join(", ")
+    fail line.error_at(start, "expected one of {choices}, or `;` for a comment")
+  }
+
+  if edit @family is some(family) {
+    read_event(@names, edit family, keyword, edit line, number) catch Refusal(refusal) {
+      fail line.error_at(start, explain(refusal))
+    }
+  } else {
+    @read_declaration(keyword, edit line)
+  }
+
+  line.expect_end()
+}
+
+table explain(refusal: Refusal) -> Text {
+  :name_taken           => "there's already a language with this name"
+  :no_such_parent       => "the parent has to be a language above this line"
+  :too_early(split)     => "this date is too early, as the language only splits off at the end of {split}"
+  :out_of_order(latest) => "changes go in order of date, and the one before this is in {latest}"
+}
+
+// Reads a statement above the first language, or that language's own.
+fn Reader.read_declaration(edit self, keyword: Keyword, edit line: Scanner) {
+  if @misplaced(keyword) is some(message) { fail line.error_at(0, message) }
+  @seen.add(keyword)
+  if keyword is :nucleus | :heavy | :onsets | :stress { line.expect_token(":") }
+  match keyword {
+    :feature => @names.read_feature(edit line)
+    :sound => @names.read_sound(edit line)
+    :class => @names.read_class(edit line)
+    :nucleus => @prosody.nuclei = @names.read_sounds(edit line).sounds
+    :heavy => @prosody.heavy_nuclei = @names.read_sounds(edit line).sounds
+    :onsets => @prosody.onsets = read_onsets(@names, edit line)
+    :stress => @prosody.stress = read_stress(edit line)
+    :language => {
+      if not @seen.has(:onsets) { @prosody.onsets = [[@names.every_sound()]] }
+      @family = Family(read_name(edit line, "the language's name"), @prosody)
+    }
+    :word | :borrow | :change | :repeat =>
+      fail line.error_at(0, "this has to be below a `language`")
+  }
+}
+
+// A sound has a value for every feature and a class is a fixed set of sounds, so each kind has to
+// be complete before the next begins.
+fn Reader.misplaced(self, keyword: Keyword) -> Str? {
+  match keyword {
+    :feature if @seen.any(each => each != :feature) => "features go first in the file"
+    :sound if @seen.any(each => each is not :feature | :sound) =>
+      "sounds go straight after features"
+    :nucleus | :heavy | :onsets | :stress if @seen.has(keyword) => "this is already set above"
+    :language if not @seen.has(:nucleus) =>
+      "first say what a syllable needs, as in `nucleus: [vowel]`"
+    else => none
+  }
+}
+
+// Reads `C, [stop] [liquid]`.
+fn read_onsets(names: Names, edit line: Scanner) -> List<Onset> {
+  var onsets = List<Onset>()
+  while onsets.is_empty() or line.eat_token(",") {
+    var onset: Onset = [names.read_sounds(edit line).sounds]
+    while line.skip_to_token() is some(next) and next != ',' {
+      onset.push(names.read_sounds(edit line).sounds)
+    }
+
+    onsets.push(onset)
+  }
+
+  onsets
+}
+
+// Reads `first`, `none`, or `penult if heavy else antepenult`.
+fn read_stress(edit line: Scanner) -> StressRule {
+  if eat_word(edit line, "none") { return StressRule {} }
+  var if_heavy = List<StressPlace>()
+  loop {
+    start = token_start(edit line)
+    place = StressPlace.from_name(line.eat_word(letters))
+      else fail line.error_at(start, "expected first, second, last, penult or antepenult")
+    if not eat_word(edit line, "if") { return StressRule { if_heavy, otherwise: place } }
+    expect_word(edit line, "heavy")
+    expect_word(edit line, "else")
+    if_heavy.push(place)
+  }
+}
+
+// Reads a statement below the first language.
+fn read_event(
+  names: Names,
+  edit family: Family,
+  keyword: Keyword,
+  edit line: Scanner,
+  number: Int,
+) {
+  match keyword {
+    :language => {
+      name = read_name(edit line, "the language's name")
+      expect_word(edit line, "from")
+      parent = read_name(edit line, "the parent's name")
+      expect_word(edit line, "at")
+      family.branch(name, parent, read_year(edit line))
+    }
+    :word => {
+      if not family.earlier.is_empty() {
+        fail line.error_at(0, "a branch's new word needs a date, as in `borrow 900 kuning: king`")
+      }
+
+      family.add_entry(read_entry(names, family, none, edit line, number))
+    }
+    :borrow => family.add_entry(read_entry(names, family, read_year(edit line), edit line, number))
+    :change | :repeat | :stress | :onsets => {
+      family.add_change(read_change(names, family, keyword, edit line, number))
+    }
+    :feature | :sound | :class | :nucleus | :heavy => {
+      fail line.error_at(0, "the whole family shares this, so it goes above the first language")
+    }
+  }
+}
+
+// Reads `pater: father`.
+fn read_entry(
+  names: Names,
+  family: Family,
+  arrival: Year?,
+  edit line: Scanner,
+  number: Int,
+) -> Entry {
+  spelling = read_spelling(names, family.latest.prosody_after(0), edit line)
+  line.expect_token(":")
+  meaning = line.eat_chars_while(_ => true).trim()
+  if meaning.is_empty() { fail line.error("expected the word's meaning") }
+  Entry { line: number, meaning, spelling, home: family.latest.name(), arrival }
+}
+
+// Reads `400 Lenition: p > b`. Without a name, a change goes by what's after the colon.
+fn read_change(
+  names: Names,
+  family: Family,
+  keyword: Keyword,
+  edit line: Scanner,
+  number: Int,
+) -> Change {
+  year = read_year(edit line)
+  title = line.eat_until(':').trim()
+  line.expect_token(":")
+  body = line.rest.trim()
+  var prosody = copy family.latest.prosody_after(family.latest.changes.size)
+  (action, summary): (Action, Text) = if keyword is :stress {
+    prosody.stress = read_stress(edit line)
+    (:new_stress, "stress: {body}")
+  } else if keyword is :onsets {
+    prosody.onsets = read_onsets(names, edit line)
+    (:new_onsets, "onsets: {body}")
+  } else {
+    (:rule(read_rule(names, edit line, repeats: keyword is :repeat)), body)
+  }
+
+  name = if title.is_empty() { summary } else { title }
+  Change {
+    line: number,
+    name,
+    home: family.latest.name(),
+    year,
+    action,
+    prosody: Frozen.of(prosody),
+  }
+}
+
+fn read_year(edit line: Scanner) -> Year {
+  start = token_start(edit line)
+  line.eat_chars_while(char => char is not ' ' | ':').to_int()
+    else fail line.error_at(start, "expected a year, such as 400 or -1200")
+}
+
+const letters = ascii_set_where(byte => byte.is_letter())
+
+fn eat_word(edit line: Scanner, word: Str) -> Bool { line.eat_keyword(word, letters) }
+
+fn expect_word(edit line: Scanner, word: Str) {
+  if not eat_word(edit line, word) { fail line.error("expected `{word}`") }
+}

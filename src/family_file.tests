@@ -1,0 +1,77 @@
+import ./samples
+
+fn mistake(text: Str) -> Text {
+  _ = read_family(text) catch e { return "{e.line}:{e.column}: {e.message}" }
+  ""
+}
+
+// Returns what's wrong with a line in a branch that split off in 100.
+fn mistake_in_branch(line: Str) -> Text {
+  _ = samples.family(
+    "language Old\nlanguage New from Old at 100\nchange 300: p > b\n{line}"
+  ) catch e {
+    return e.message
+  }
+
+  ""
+}
+
+test "every kind of statement is read" {
+  file = samples.family("""
+    heavy: [long]  ; a comment
+    onsets: C, [stop] r
+
+    language Old
+    word pata: father, parent
+    change -500 Voicing: p > b
+    language New from Old at -100
+    borrow 900 tsar: king
+    repeat 200: t t > t
+    stress 300: second if heavy else first
+    onsets 400 No clusters: C
+    """)
+  new = file.family.latest
+  expect new.entries.map(entry => entry.meaning) == ["father, parent", "king"]
+  expect new.entries.map(entry => entry.arrival) == [none, 900]
+  expect new.changes.map(change => "{change.home} {change.year} {change.name}") == [
+    "Old -500 Voicing",
+    "New 200 t t > t",
+    "New 300 stress: second if heavy else first",
+    "New 400 No clusters",
+  ]
+  expect new.changes.map(change => change.action is :rule(rule) and rule.repeats)
+    == [false, true, false, false]
+  expect new.prosody_after(3).stress == StressRule { if_heavy: [:second], otherwise: :first }
+  expect new.prosody_after(3).onsets.size == 2 and new.prosody_after(4).onsets.size == 1
+}
+
+test "a byte-order mark, tabs, CR LF and either encoding of an accent are fine" {
+  expect mistake(
+    "\u{feff}feature v\r\nsound\t\u{e3}: [v]\r\nnucleus: [v]\r\nlanguage L\r\nword a\u{303}: x\r\n"
+  ) == ""
+}
+
+test "a mistake in the declarations is reported with its place" {
+  expect mistake("") == "1:1: there's no `language` in this file"
+  expect mistake("\n  # note").starts_with("2:3: expected one of feature, sound,")
+  expect mistake("feature v\nsound a: [v]\nfeature w") == "3:1: features go first in the file"
+  expect mistake("sound a: []\nclass V: a\nsound b: a") == "3:1: sounds go straight after features"
+  expect mistake("stress: last\nstress: none") == "2:1: this is already set above"
+  expect mistake("language L").starts_with("1:1: first say what a syllable needs")
+  expect mistake("word a: b") == "1:1: this has to be below a `language`"
+  expect mistake("feature \u{1b}[2J") == "1:9: there's a control character here"
+  expect mistake("feature a b").starts_with("1:11: ")
+}
+
+test "a mistake in a branch is reported" {
+  expect mistake_in_branch("change 299: b > p").starts_with("changes go in order of date")
+  expect mistake_in_branch("borrow 100 pa: x").starts_with("this date is too early")
+  expect mistake_in_branch(each("change: p > b", "borrow 99999999999999999999 pa: x"))
+    .starts_with("expected a year")
+  expect mistake_in_branch("word pa: x").starts_with("a branch's new word needs a date")
+  expect mistake_in_branch("borrow 400 pa:") == "expected the word's meaning"
+  expect mistake_in_branch("language Other") == "expected `from`"
+  expect mistake_in_branch("language A from B at 1").starts_with("the parent has to be")
+  expect mistake_in_branch("sound dz: ts[voiced]").starts_with("the whole family shares this")
+  expect mistake_in_branch("stress 400: last if heavy") == "expected `else`"
+}
