@@ -40,6 +40,11 @@ pub type Language {
 
 pub fn Language.name(self) -> Str { @stage.name }
 
+// Returns how many changes are over by the end of a year.
+pub fn Language.changes_until(self, year: Year) -> Size {
+  @changes.find_where(change => change.year > year) else @changes.size
+}
+
 // Returns the prosody that's in force once the first `count` changes have run.
 pub fn Language.prosody_after(self, count: Size) -> read Prosody {
   if count == 0 { @first_prosody } else { @changes[count - 1].prosody }

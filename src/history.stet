@@ -1,0 +1,48 @@
+// Runs one word down one line of descent.
+import ./languages { Change, Entry, Language, Year }
+import ./sound_change { Problem }
+import ./sounds { Inventory }
+import ./words { Word }
+
+// A word that has stopped keeps the change that it couldn't get through.
+pub type Form = spoken(Word) | stopped(Frozen<Change>, Problem)
+
+// The first `missed` of the language's changes were over before the word arrived. `forms` has the
+// word as it arrived, and then as it was after each of the other changes.
+pub data History { missed: Size, forms: List<Frozen<Form>> }
+
+pub fn History.outcome(self) -> Frozen<Form> { @forms[@forms.size - 1] }
+
+// Returns the word once the language's first `count` changes have run, unless it came later.
+pub fn History.after(self, count: Size) -> read Form? { (try @forms.get(count - @missed)).value }
+
+pub fn derive(language: Language, entry: Entry, inventory: Inventory) -> History {
+  missed = if entry.arrival is some(year) { language.changes_until(year) } else { 0 }
+  first = Word(entry.spelling.sounds, entry.spelling.stressed, language.prosody_after(missed))
+  var forms: List<Frozen<Form>> = [Frozen.of(Form.spoken(first))]
+  for change in language.changes[missed..] {
+    forms.push(undergo(forms[forms.size - 1], change, inventory))
+  }
+
+  History { missed, forms }
+}
+
+fn undergo(form: Frozen<Form>, change: Frozen<Change>, inventory: Inventory) -> Frozen<Form> {
+  :spoken(word) = form else return form
+  next = match change.action {
+    :rule(rule) => rule.apply(word, inventory, change.prosody) catch problem {
+      return Frozen.of(Form.stopped(change, problem))
+    }
+    :new_stress => Word(word.sounds, none, change.prosody)
+    :new_onsets => Word(word.sounds, word.stressed_sound(), change.prosody)
+  }
+
+  if next == word { form } else { Frozen.of(Form.spoken(next)) }
+}
+
+pub fn Form.spell(self, inventory: Inventory) -> Text {
+  match self {
+    :spoken(word) => word.spell(inventory)
+    :stopped(_, _) => "?"
+  }
+}

@@ -1,0 +1,64 @@
+import ./samples
+
+// Returns each language's words, as in "Old: ˈpa.ta".
+fn outcomes(languages: Str) -> List<Text> {
+  file = samples.family(languages)
+  file.family.languages().map(language => {
+    forms = language.entries.map(entry => derive(language, entry, file.inventory).outcome())
+    "{language.name()}: {forms.map(form => form.spell(file.inventory)).join(" ")}"
+  })
+}
+
+test "a loan undergoes only later changes, wherever its line is" {
+  expect outcomes("""
+    language Old
+    word pat: inherited
+    borrow 201 pat: just after
+    change 100: p > b
+    change 200: t > d
+    change 300: a > o
+    borrow 200 pat: in the same year
+    borrow 199 pat: just before
+    borrow 9223372036854775807 pat: far in the future
+    borrow -9223372036854775808 pat: long ago
+    """)
+    == ["Old: ˈbod ˈpot ˈpot ˈpod ˈpat ˈbod"]
+}
+
+test "a loan is stressed by the rule in force when it arrives" {
+  expect outcomes("""
+    language Old
+    word pataˈki: inherited
+    stress 100: first
+    borrow 200 patami: unmarked
+    borrow 200 pataˈmi: marked
+    """)
+    == ["Old: ˈpa.ta.ki ˈpa.ta.mi pa.taˈmi"]
+}
+
+test "new onsets move the syllable breaks, but not the stress" {
+  expect outcomes("""
+    language Old
+    word ˈpatrati: x
+    language New from Old at 0
+    onsets 100: C, t r
+    change 200: C[coda] > ∅
+    language Other from Old at 0
+    change 200: C[coda] > ∅
+    """)
+    == ["Old: ˈpat.ra.ti", "New: ˈpa.tra.ti", "Other: ˈpa.ra.ti"]
+}
+
+test "a word that stops stays stopped in descendants, and not in sisters" {
+  expect outcomes("""
+    language Old
+    word tsa: x
+    word ta: y
+    language West from Old at 0
+    change 100: C > [voiced]
+    change 200: a > e
+    language Coast from West at 300
+    language East from Old at 0
+    """)
+    == ["Old: ˈtsa ˈta", "West: ? ˈde", "Coast: ? ˈde", "East: ˈtsa ˈta"]
+}
