@@ -40,6 +40,10 @@ pub type Language {
 
 pub fn Language.name(self) -> Str { @stage.name }
 
+pub fn Language.exists_in(self, year: Year) -> Bool {
+  not (@stage.split is some(split) and year < split)
+}
+
 // Returns how many changes are over by the end of a year.
 pub fn Language.changes_until(self, year: Year) -> Size {
   @changes.find_where(change => change.year > year) else @changes.size

@@ -40,16 +40,13 @@ pub fn read_name(edit line: Scanner, what: Str) -> Text {
 // Reads `voiced`, or `place: labial velar`.
 pub fn Names.read_feature(edit self, edit line: Scanner) {
   name = @read_new_feature_name(edit line, [])
-  var values = List<Text>()
-  if line.eat_token(":") {
-    while values.is_empty() or line.skip_to_token() is not none {
-      values.push(@read_new_feature_name(edit line, values + [name]))
-    }
-  } else {
-    values.push(name)
+  var names: List<Text> = [name]
+  has_values = line.eat_token(":")
+  while has_values and (names.size == 1 or line.skip_to_token() is not none) {
+    names.push(@read_new_feature_name(edit line, names))
   }
 
-  @inventory.add_feature(Feature { name, values })
+  @inventory.add_feature(Feature { name, values: if has_values { names[1..] } else { names } })
 }
 
 fn Names.read_new_feature_name(self, edit line: Scanner, on_this_line: [Text]) -> Text {
