@@ -2,6 +2,7 @@
 // involves another language.
 //
 // Within one year, changes come first, then loans, and then splits.
+import unicode
 import ./rule_notation { Spelling }
 import ./sound_change { Rule }
 import ./syllables { Prosody }
@@ -11,6 +12,13 @@ pub type Year = Int
 // A word of the vocabulary, as it entered the language named `home`. Only a loan has an `arrival`.
 // Its line in the file tells it apart from others with the same meaning.
 pub data Entry { line: Int, meaning: Text, spelling: Spelling, home: Text, arrival: Year? }
+
+// A meaning such as "father, parent" answers to either of its parts, as well as to the whole.
+pub fn Entry.means(self, asked: Str) -> Bool {
+  key = unicode.name_key(asked)
+  unicode.name_key(@meaning) == key
+    or @meaning.split(',').any(part => unicode.name_key(part.trim()) == key)
+}
 
 pub type Action = rule(Rule) | new_stress | new_onsets
 
@@ -61,6 +69,10 @@ pub fn Language.as_of(self, year: Year) -> Language {
     changes: @changes.filter(change => change.year <= year),
     entries: @entries.filter(entry => not (entry.arrival is some(arrival) and arrival > year)),
   }
+}
+
+pub fn Language.retain_entries(edit self, is_kept: fn(Entry) -> Bool) {
+  @entries.retain(entry => is_kept(entry))
 }
 
 fn Language.branch(self, name: Str, year: Year) -> Language {

@@ -58,3 +58,10 @@ test "a branch needs a new name and a known parent" {
   expect family.branch(each("Old", "West"), "Old", 500) fails :name_taken
   expect family.branch("East", "East", 500) fails :no_such_parent
 }
+
+test "a word is found by any part of its meaning, in any case" {
+  spelling = Spelling { sounds: [], stressed: none }
+  entry = Entry { line: 0, meaning: "Father, parent", spelling, home: "Old", arrival: none }
+  expect entry.means(each("father", "PARENT", "father, parent"))
+  expect not entry.means(each("fat", ""))
+}

@@ -6,15 +6,21 @@ import ./languages { Family, Language, Year }
 import ./report
 import ./survey { Survey }
 
-// Runs an invented vocabulary through the sound changes of a language family.
+// Runs an invented vocabulary through the sound changes of a language family. With no command, it
+// prints what each of them would.
 data Options {
   file: cli.File,
+  view: View?,
   languages: List<Text>,  // show only this language, and any others given so
   at: Year?,              // stop at the end of this year
 }
 
+type View =
+  | table                          // related words, side by side
+  | history(meanings: List<Text>)  // the steps behind these words, or behind all
+
 Options is cli.Cli {
-  file as "FILE", languages as "-l --language NAME", at as "--at YEAR"
+  file as "FILE", view as "COMMAND", languages as "-l --language NAME", at as "--at YEAR"
 }
 
 // The file or the command line is wrong, so nothing can be printed.
@@ -34,13 +40,48 @@ fn choose_languages(family: Family, options: Options) -> List<Language> {
   chosen.filter(language => language.exists_in(year)).map(language => language.as_of(year))
 }
 
+fn keep_words(edit languages: List<Language>, meanings: [Text]) {
+  for edit language in languages {
+    language.retain_entries(entry => meanings.any(meaning => entry.means(meaning)))
+  }
+
+  for meaning in meanings {
+    if not languages.any(language => language.entries.any(entry => entry.means(meaning))) {
+      fail Refused { message: "no word means \"{meaning}\"" }
+    }
+  }
+}
+
 fn load_survey(options: Options) -> Survey {
   text = io.read_text(options.file.path()) catch e { fail Refused { message: e.unquoted() } }
   file = read_family(text) catch e {
     fail Refused { message: "{options.file}:{e.line}:{e.column}: {e.message}" }
   }
 
-  Survey(file.inventory, choose_languages(file.family, options))
+  var languages = choose_languages(file.family, options)
+  if options.view is some(:history(meanings)) and not meanings.is_empty() {
+    keep_words(edit languages, meanings)
+  }
+
+  Survey(file.inventory, languages)
+}
+
+fn print_histories(survey: Survey, print: fn([u8]) fails io.Error) {
+  for index, entry in survey.entries {
+    if index > 0 { print("\n") }
+    print(report.word_history(survey, entry))
+  }
+}
+
+fn print_report(survey: Survey, view: View?, print: fn([u8]) fails io.Error) {
+  match view {
+    some(:table) => print(report.cognate_table(survey))
+    some(:history(_)) => print_histories(survey, print)
+    none => {
+      print("== Related words ==\n{report.cognate_table(survey)}\n== Histories ==\n")
+      print_histories(survey, print)
+    }
+  }
 }
 
 fn complain(message: Str) { io.print_error("centuries: {message}") }
@@ -52,7 +93,7 @@ fn main() -> u8 {
     return 2
   }
 
-  io.with_stdout(print => print(report.cognate_table(survey))) catch e {
+  io.with_stdout(print => print_report(survey, options.view, print)) catch e {
     complain("the output is incomplete: {e.unquoted()}")
     return 3
   }

@@ -48,7 +48,7 @@ fn refused(message: Str) -> CommandResult {
 
 test "related words are side by side" with scenarios {
   with_tool(() => {
-    expect run_command("small") == printed("""
+    expect run_command("small table") == printed("""
       meaning  Old     West     East
       stone    ˈpa.te  ˈpa.da   ˈpa.ta
       foot     ˈpa.de  ˈpa.da   ˈpa.da
@@ -59,18 +59,19 @@ test "related words are side by side" with scenarios {
 
 test "the languages and the year can be chosen" with scenarios {
   with_tool(() => {
-    expect run_command("small -l East -l West --at 299") == printed("""
+    expect run_command("small table -l East -l West --at 299") == printed("""
       meaning  East    West
       stone    ˈpa.ta  ˈpa.da
       foot     ˈpa.da  ˈpa.da
       """)
-    expect run_command("small --at -5") == printed("meaning  Old\nstone    ˈpa.ta\nfoot     ˈpa.da")
+    expect run_command("small table --at -5")
+      == printed("meaning  Old\nstone    ˈpa.ta\nfoot     ˈpa.da")
   })
 }
 
 test "stopped words are marked and reported once, and the run fails" with scenarios {
   with_tool(() => {
-    expect run_command("gaps") == CommandResult {
+    expect run_command("gaps table") == CommandResult {
       exit_code: 1,
       stdout: """
         meaning  Old     West  Coast
@@ -85,6 +86,39 @@ test "stopped words are marked and reported once, and the run fails" with scenar
     }
 
     expect run_command("gaps -l Old").exit_code == 0
+  })
+}
+
+test "a history has each step, under the language that took it" with scenarios {
+  with_tool(() => {
+    expect run_command("small history sail Stone") == printed("""
+      stone
+        Old        ˈpa.ta
+              300  ˈpa.te  Raising
+        West  100  ˈpa.ta  from Old
+              200  ˈpa.da  Lenition
+        East  100  ˈpa.ta  from Old
+
+      sail
+        West  300  ˈki.ta   borrowed
+              400  ˈtsi.ta  k > ts / _ i
+      """)
+    expect run_command("small history king") == refused("no word means \"king\"")
+  })
+}
+
+test "one language's history goes back to the start, and says where a word stopped" with scenarios {
+  with_tool(() => {
+    run = run_command("gaps history water -l Coast")
+    expect run.stdout == """
+      water
+        Old         ˈa.pa
+        West   100  ˈa.pa  from Old
+               200  ˈa.ba  Lenition
+               300  ?      Echo repeats without settling
+        Coast  400  ?      from West\n
+      """
+    expect run.exit_code == 1 and run.stderr.lines().size == 1
   })
 }
 

@@ -1,6 +1,7 @@
 // Lays out what a survey found, for a terminal.
 import unicode
-import ./languages { Change, Entry }
+import ./history { Form, derive }
+import ./languages { Change, Entry, Language }
 import ./sound_change { Problem }
 import ./sounds { Inventory }
 import ./survey { Survey }
@@ -20,6 +21,57 @@ pub fn cognate_table(survey: Survey) -> Text {
   }
 
   unicode.format_table(rows, [])
+}
+
+// Lists the changes that altered a word, under the language in which each took place.
+pub fn word_history(survey: Survey, entry: Entry) -> Text {
+  var rows = List<List<Text>>()
+  for column in survey.columns {
+    if column.outcomes.has(entry.line) { rows.append(history_rows(survey, column.language, entry)) }
+  }
+
+  "{entry.meaning}\n{unicode.format_table(rows.map(row => [""] + row), [:left, :left, :right])}"
+}
+
+// Each row has a language, a year, a form and what led to it. An ancestor that has a column of its
+// own is left out, since its steps are listed there.
+fn history_rows(survey: Survey, language: Language, entry: Entry) -> List<List<Text>> {
+  history = derive(language, entry, survey.inventory)
+  changes = language.changes[history.missed..]
+  stages = language.ancestors + [language.stage]
+  home = stages.find_where(stage => stage.name == entry.home) else panic("words are inherited")
+
+  var rows = List<List<Text>>(), done = 0
+  for index in home..stages.size {
+    stage = stages[index]
+    (year, source): (Int?, Text) = if index > home {
+      (stage.split, "from {stages[index - 1].name}")
+    } else {
+      (entry.arrival, if entry.arrival is none { "" } else { "borrowed" })
+    }
+
+    first = history.forms[done].spell(survey.inventory)
+    var own: List<List<Text>> = [[stage.name, year.map(it => "{it}") else "", first, source]]
+    while changes.get(done) is some(change) and change.home == stage.name {
+      done += 1
+      if history.forms[done] != history.forms[done - 1] {
+        own.push(step_row(change, history.forms[done], survey.inventory))
+      }
+    }
+
+    if stage.name == language.name() or not survey.shows(stage.name) { rows.append(own) }
+  }
+
+  rows
+}
+
+fn step_row(change: Change, form: Form, inventory: Inventory) -> List<Text> {
+  cause = match form {
+    :spoken(_) => change.name
+    :stopped(_, problem) => "{change.name} {explain(problem, inventory)}"
+  }
+
+  ["", "{change.year}", form.spell(inventory), cause]
 }
 
 // Returns a message for each way in which a change stopped words, which starts with its line.

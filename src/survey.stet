@@ -23,3 +23,7 @@ pub fn Survey.new(take inventory: Inventory, languages: [Language]) -> Survey {
   entries.dedup_by(entry => entry.line)
   Survey { inventory, columns, entries }
 }
+
+pub fn Survey.shows(self, name: Str) -> Bool {
+  @columns.any(column => column.language.name() == name)
+}
