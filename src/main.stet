@@ -18,6 +18,7 @@ data Options {
 type View =
   | table                          // related words, side by side
   | history(meanings: List<Text>)  // the steps behind these words, or behind all
+  | homophones                     // the words that have come to sound alike
 
 Options is cli.Cli {
   file as "FILE", view as "COMMAND", languages as "-l --language NAME", at as "--at YEAR"
@@ -77,9 +78,11 @@ fn print_report(survey: Survey, view: View?, print: fn([u8]) fails io.Error) {
   match view {
     some(:table) => print(report.cognate_table(survey))
     some(:history(_)) => print_histories(survey, print)
+    some(:homophones) => print(report.homophone_lists(survey))
     none => {
       print("== Related words ==\n{report.cognate_table(survey)}\n== Histories ==\n")
       print_histories(survey, print)
+      print("\n== Words that sound alike ==\n{report.homophone_lists(survey)}")
     }
   }
 }

@@ -122,6 +122,28 @@ test "one language's history goes back to the start, and says where a word stopp
   })
 }
 
+test "words that sound alike are listed for each language" with scenarios {
+  with_tool(() => {
+    expect run_command("small homophones") == printed("""
+      Old
+        no words sound alike
+      West
+        ˈpa.da  stone = foot, since Lenition (West, 200)
+      East
+        no words sound alike
+      """)
+  })
+}
+
+test "with no command, all three reports are printed" with scenarios {
+  with_tool(() => {
+    parts = ["table", "history", "homophones"].map(view => run_command("river {view}").stdout)
+    expect run_command("river").stdout
+      == "== Related words ==\n{parts[0]}\n"
+        + "== Histories ==\n{parts[1]}\n== Words that sound alike ==\n{parts[2]}"
+  })
+}
+
 test "a wrong file or command line prints nothing but the reason" with scenarios {
   with_tool(() => {
     expect run_command("wrong") == refused("wrong:2:11: `voised` isn't a feature")

@@ -1,6 +1,7 @@
 // Lays out what a survey found, for a terminal.
 import unicode
 import ./history { Form, derive }
+import ./homophones { Cause, find_homophones }
 import ./languages { Change, Entry, Language }
 import ./sound_change { Problem }
 import ./sounds { Inventory }
@@ -72,6 +73,32 @@ fn step_row(change: Change, form: Form, inventory: Inventory) -> List<Text> {
   }
 
   ["", "{change.year}", form.spell(inventory), cause]
+}
+
+pub fn homophone_lists(survey: Survey) -> Text {
+  var text = ""
+  for column in survey.columns {
+    rows: List<List<Text>> = find_homophones(column, survey.inventory).map(group => {
+      meanings = group.entries.map(entry => entry.meaning).join(" = ")
+      ["", group.word.spell(survey.inventory), "{meanings}, {since(group.cause)}"]
+    })
+
+    listing = if rows.is_empty() {
+      "  no words sound alike\n"
+    } else {
+      unicode.format_table(rows, [])
+    }
+
+    text.add("{column.language.name()}\n{listing}")
+  }
+
+  text
+}
+
+table since(cause: Cause) -> Text {
+  :always_alike   => "from the start"
+  :loan(entry)    => "since \"{entry.meaning}\" was borrowed"
+  :change(change) => "since {label(change)}"
 }
 
 // Returns a message for each way in which a change stopped words, which starts with its line.

@@ -2,9 +2,15 @@
 import ./history { Form, derive }
 import ./languages { Entry, Language }
 import ./sounds { Inventory }
+import ./words { Word }
 
 // `outcomes` is keyed by each entry's line.
 pub data Column { language: Language, outcomes: Map<Int, Frozen<Form>> }
+
+// Returns none if the word stopped.
+pub fn Column.word_for(self, entry: Entry) -> Word? {
+  if @outcomes[entry.line] is :spoken(word) { word } else { none }
+}
 
 // `entries` has each word that's in any of the columns, in the file's order.
 pub data Survey { inventory: Inventory, columns: List<Column>, entries: List<Frozen<Entry>> }
