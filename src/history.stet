@@ -17,6 +17,26 @@ pub fn History.outcome(self) -> Frozen<Form> { @forms[@forms.size - 1] }
 pub fn History.after(self, count: Size) -> read Form? { (try @forms.get(count - @missed)).value }
 
 pub fn derive(language: Language, entry: Entry, inventory: Inventory) -> History {
+  // A word misses exactly the changes that aren't later than its arrival.
+  claim every index, change in language.changes {
+    (index < result.missed) == (entry.arrival is some(year) and change.year <= year)
+  }
+
+  // It starts as it was written, and each other change acts on it once, in order.
+  claim result.forms.size == language.changes.size - result.missed + 1
+  claim result.forms[0] is :spoken(word) and word.sounds == entry.spelling.sounds
+  claim every step in 0..result.forms.size - 1 {
+    identical(
+      result.forms[step + 1],
+      undergo(result.forms[step], language.changes[result.missed + step], inventory),
+    )
+  }
+
+  // A loan that's newer than every change keeps the sounds that it came with.
+  claim if entry.arrival is some(year) and language.changes.all(change => change.year <= year) {
+    result.outcome() is :spoken(word) and word.sounds == entry.spelling.sounds
+  }
+
   missed = if entry.arrival is some(year) { language.changes_until(year) } else { 0 }
   first = Word(entry.spelling.sounds, entry.spelling.stressed, language.prosody_after(missed))
   var forms: List<Frozen<Form>> = [Frozen.of(Form.spoken(first))]
@@ -28,6 +48,9 @@ pub fn derive(language: Language, entry: Entry, inventory: Inventory) -> History
 }
 
 fn undergo(form: Frozen<Form>, change: Frozen<Change>, inventory: Inventory) -> Frozen<Form> {
+  // Once a word has stopped, no later change makes up a form for it.
+  claim if form is :stopped(_, _) { identical(result, form) }
+
   :spoken(word) = form else return form
   next = match change.action {
     :rule(rule) => rule.apply(word, inventory, change.prosody) catch problem {

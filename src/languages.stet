@@ -13,6 +13,8 @@ pub type Year = Int
 // Its line in the file tells it apart from others with the same meaning.
 pub data Entry { line: Int, meaning: Text, spelling: Spelling, home: Text, arrival: Year? }
 
+fn Entry.arrives_after(self, year: Year) -> Bool { @arrival is some(arrival) and arrival > year }
+
 // A meaning such as "father, parent" answers to either of its parts, as well as to the whole.
 pub fn Entry.means(self, asked: Str) -> Bool {
   key = unicode.name_key(asked)
@@ -45,6 +47,17 @@ pub type Language {
   pub readonly changes: List<Frozen<Change>>,
   pub readonly entries: List<Frozen<Entry>>,
 }
+  claim every i in 0..@changes.size {
+    every j in 0..i { @changes[j].year <= @changes[i].year }
+  }
+
+  // Nothing gets in from outside the language's own line of descent.
+  claim every change in @changes { is_in_line(change.home, @stage, @ancestors) }
+  claim every entry in @entries { is_in_line(entry.home, @stage, @ancestors) }
+
+spec fn is_in_line(name: Str, own: Stage, ancestors: [Stage]) -> Bool {
+  name == own.name or any ancestor in ancestors { name == ancestor.name }
+}
 
 pub fn Language.name(self) -> Str { @stage.name }
 
@@ -67,7 +80,7 @@ pub fn Language.as_of(self, year: Year) -> Language {
   Language {
     ..self,
     changes: @changes.filter(change => change.year <= year),
-    entries: @entries.filter(entry => not (entry.arrival is some(arrival) and arrival > year)),
+    entries: @entries.filter(entry => not entry.arrives_after(year)),
   }
 }
 
@@ -86,6 +99,11 @@ fn Language.check_exists_before(self, year: Year) {
 
 // Languages are written one after another, and only the latest can be added to.
 pub type Family { pub readonly earlier: List<Language>, pub readonly latest: Language }
+  // Once the next language has begun, nothing alters the ones before it.
+  claim every method {
+    @earlier.size >= (old @earlier).size
+      and identical(@earlier[..(old @earlier).size], old @earlier)
+  }
 
 pub fn Family.new(ancestor: Str, take first_prosody: Prosody) -> Family {
   stage = Stage { name: ancestor, split: none }
@@ -102,6 +120,15 @@ pub fn Family.find(self, name: Str) -> read Language? {
 }
 
 pub fn Family.branch(edit self, name: Str, parent: Str, year: Year) {
+  claim if succeeds { identical(@earlier, old @earlier + [old @latest]) }
+  claim if succeeds {
+    (old self).find(parent) is some(source)
+      and source.name() == parent
+      and @latest.ancestors == source.ancestors + [source.stage]
+      and identical(@latest.changes, source.changes.filter(change => change.year <= year))
+      and identical(@latest.entries, source.entries.filter(entry => not entry.arrives_after(year)))
+  }
+
   if @find(name) is not none { fail Refusal.name_taken }
   child = (@find(parent) else fail Refusal.no_such_parent).branch(name, year)
   @earlier.push(replace(edit @latest, child))
@@ -109,6 +136,9 @@ pub fn Family.branch(edit self, name: Str, parent: Str, year: Year) {
 
 pub fn Family.add_change(edit self, take change: Change) {
   require change.home == @latest.name()
+  claim if succeeds {
+    identical(@latest.changes, old @latest.changes + [Frozen.of(old change)])
+  }
 
   @latest.check_exists_before(change.year)
   if @latest.changes.last() is some(last) and change.year < last.year {
