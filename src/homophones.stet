@@ -10,13 +10,38 @@ pub type Cause = always_alike | loan(Frozen<Entry>) | change(Frozen<Change>)
 
 pub data Homophones { word: Word, entries: List<Frozen<Entry>>, cause: Cause }
 
+spec fn words_like(column: Column, word: Word) -> [Frozen<Entry>] {
+  column.language.entries.filter(entry => column.word_for(entry) == word)
+}
+
 // A word that stopped has no known form, so it isn't like any other.
 pub fn find_homophones(column: Column, inventory: Inventory) -> List<Homophones> {
+  // A group has two words or more, and they're all the words that have its form.
+  claim every group in result {
+    group.entries.size >= 2 and identical(group.entries, words_like(column, group.word))
+  }
+
+  // No form that two words share is left out.
+  claim every entry in column.language.entries {
+    if column.word_for(entry) is some(word) and words_like(column, word).size >= 2 {
+      result.any(group => group.word == word)
+    }
+  }
+
   by_sound = column.language.entries.group_by(entry => column.word_for(entry))
-  by_sound.filter_map((word, entries) => {
-    if entries.size < 2 { return none }
-    Homophones { word: try word, entries, cause: find_cause(column.language, entries, inventory) }
-  })
+  var groups = List<Homophones>()
+  for form, entries in by_sound {
+    if form is some(word) and entries.size >= 2 {
+      prove identical(entries, words_like(column, word))
+      groups.push(Homophones {
+        word,
+        entries,
+        cause: find_cause(column.language, entries, inventory),
+      })
+    }
+  }
+
+  groups
 }
 
 fn find_cause(language: Language, entries: [Frozen<Entry>], inventory: Inventory) -> Cause {

@@ -27,13 +27,23 @@ pub data Rule { pattern: Pattern, outputs: List<Output>, repeats: Bool }
 pub type Problem = undeclared(Undeclared) | never_settles
 
 // The sounds from `start` to `end` become `sounds`.
-data Edit { start: Size, end: Size, sounds: List<SoundId> }
+data Edit { start: Size, end: Size, sounds: List<SoundId> } where start <= end
 
 // A rule that repeats gets as many passes as the word has sounds, and this many more. That's also
 // how many sounds it may add. Some limit is needed, since such a rule can run forever.
 pub const spare_passes = 100
 
 pub fn Rule.apply(self, word: Word, inventory: Inventory, prosody: Prosody) -> Word {
+  // An unmarked rule makes just the edits that it finds in the word as it was.
+  claim if succeeds and not @repeats {
+    result.sounds == spliced(word.sounds, @find_edits(word, inventory))
+  }
+
+  claim if not @repeats { never fails Problem.never_settles }
+
+  // A marked rule isn't left half done.
+  claim if succeeds and @repeats { @pass(result, inventory, prosody) == result }
+
   var current = @pass(word, inventory, prosody)
   if not @repeats { return current }
 
@@ -50,6 +60,12 @@ pub fn Rule.apply(self, word: Word, inventory: Inventory, prosody: Prosody) -> W
 
 // Changes every match at once.
 fn Rule.pass(self, word: Word, inventory: Inventory, prosody: Prosody) -> Word {
+  claim if succeeds {
+    result.sounds == spliced(word.sounds, @find_edits(word, inventory))
+  }
+
+  claim never fails Problem.never_settles
+
   edits = @find_edits(word, inventory)
   if edits.is_empty() { return word }
   Word(splice(word.sounds, edits), stress_after(word, edits, prosody), prosody)
@@ -58,6 +74,31 @@ fn Rule.pass(self, word: Word, inventory: Inventory, prosody: Prosody) -> Word {
 // Looks only at the word as it was before the rule, so no edit can cause or block another. Of two
 // targets that overlap, the left one wins.
 fn Rule.find_edits(self, word: Word, inventory: Inventory) -> List<Edit> {
+  claim never fails Problem.never_settles
+
+  // Each edit is at a match, and no sound is in two of them.
+  claim if succeeds {
+    every found in result {
+      @pattern.match_at(word, found.start, inventory) is not none
+        and found.end == found.start + @pattern.target.size
+    }
+  }
+
+  claim if succeeds {
+    every i in 1..result.size {
+      result[i - 1].start < result[i].start and result[i - 1].end <= result[i].start
+    }
+  }
+
+  // A match is only passed over if it begins inside another.
+  claim if succeeds {
+    every start in 0..word.sounds.size + 1 {
+      if @pattern.match_at(word, start, inventory) is not none {
+        result.any(found => found.start == start or found.start < start < found.end)
+      }
+    }
+  }
+
   var edits = List<Edit>()
   for start in 0..word.sounds.size + 1 {
     if edits.last() is some(previous) and start < previous.end { continue }
@@ -87,16 +128,29 @@ fn value_bound(bindings: Bindings, variable: Variable) -> Size {
   bound_to(bindings, variable) else panic("a rule with an unbound variable is refused as it's read")
 }
 
+// The sounds with each edit made, starting from the right so that the positions stay true.
+spec fn spliced(sounds: [SoundId], edits: [Edit]) -> [SoundId] {
+  last = edits.last() else return sounds
+  if last.start > sounds.size or last.end > sounds.size { return sounds }
+  spliced(sounds[..last.start], edits[..edits.size - 1]) + last.sounds + sounds[last.end..]
+}
+
 fn splice(sounds: [SoundId], edits: [Edit]) -> List<SoundId> {
-  var spliced = List<SoundId>(), done = 0
-  for change in edits {
-    spliced.extend(sounds[done..change.start])
-    spliced.extend(change.sounds)
+  claim result == spliced(sounds, edits)
+
+  var output = List<SoundId>(), done = 0
+  for index, change in edits {
+    invariant every end in done..sounds.size + 1 {
+      spliced(sounds[..end], edits[..index]) == output + sounds[done..end]
+    }
+
+    output.extend(sounds[done..change.start])
+    output.extend(change.sounds)
     done = change.end
   }
 
-  spliced.extend(sounds[done..])
-  spliced
+  output.extend(sounds[done..])
+  output
 }
 
 // Returns where the stressed nucleus is after the edits. If it was the nth nucleus of a target, the
