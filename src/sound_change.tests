@@ -77,3 +77,22 @@ test "stress stays on its vowel, unless that's lost" {
   expect once("V$1 t V$2 > $1 $2 t", "paˈti") == "paˈit"
   expect once("i > j", "ˈpiatata") == "pjaˈta.ta"
 }
+
+const targets = ["V", "C$1", "P", "t", "[@place]", "[stressed]", `{a i}[coda]`, "$2", "∅"]
+const results = ["a", "∅", "$1", "$2[voiced]", "[@place]", "[long]", "Plain", `{j u}`]
+const terms = ["#", ".", "(C$1)", "V*", "[@place]*", "[@place]", "$2", "[-onset]"]
+
+type Picks = List<u8> where it.size <= 3
+
+fn picked(picks: Picks, choices: [Str]) -> Text {
+  picks.map(pick => choices[Int(pick) % choices.size]).join(" ")
+}
+
+test "a rule that's accepted never panics" (parts: (Picks, Picks, Picks, Picks), repeats: Bool) {
+  rule = "{picked(parts.0, targets)} > {picked(parts.1, results)}"
+    + " / {picked(parts.2, terms)} _ {picked(parts.3, terms)}"
+  for word in ["a", "st", "attiˈkanpa"] {
+    spelled = changed(rule, word, repeats) catch scan.ParseError(_) { return }
+    expect not spelled.is_empty()
+  }
+}
