@@ -185,9 +185,12 @@ pub fn Names.read_item(self, edit line: Scanner) -> (Item, List<SoundId>?) {
   var class = Class { sounds: @every_sound() }
   if line.peek() is not some('[' | '$') { class = @read_named(edit line) }
 
-  var brackets = Brackets {}
+  // A variable may come on either side of the brackets, since a result has it first.
+  var brackets = Brackets {}, variable: Variable? = none
+  if line.peek() == '$' { variable = read_sound_variable(edit line) }
   if line.peek() == '[' { brackets = @read_brackets(edit line) }
-  if line.peek() == '$' { brackets.variables.push(read_sound_variable(edit line)) }
+  if line.peek() == '$' and variable is none { variable = read_sound_variable(edit line) }
+  if variable is some(name) { brackets.variables.push(name) }
 
   fitting = class.sounds.list().filter(id => brackets.admits(@inventory.sounds[id]))
   if fitting.is_empty() {

@@ -127,8 +127,10 @@ fn read_source(names: Names, edit line: Scanner, targets: [Target], place: Size)
   if line.peek() == '$' { return :remembered(read_sound_variable(edit line)) }
 
   start = line.offset()
-  results = names.read_named(edit line).listed
-    else fail line.error_at(start, "a class in the result has to be a list of sounds")
+  results = names.read_named(edit line).listed else fail line.error_at(
+    start,
+    "this class isn't a list; to alter the target, use brackets alone",
+  )
   if results is [sound] { return :given(sound) }
 
   target = targets.get(place) else fail line.error_at(start, misaligned)

@@ -37,7 +37,8 @@ test "a rule that can't be followed is refused where it goes wrong" {
   expect rule_mistake("p > b / V") == "10: expected `_`"
   expect rule_mistake("p # > b").starts_with("3: boundaries and optional sounds go")
   expect rule_mistake(each("V n > [long]", "∅ > [long]", "∅ > P")).ends_with(misaligned)
-  expect rule_mistake("p > V") == "5: a class in the result has to be a list of sounds"
+  expect rule_mistake("V > V[long]")
+    == "5: this class isn't a list; to alter the target, use brackets alone"
   expect rule_mistake(each(`{p t} > P`, `{p p t} > P`, "[stop voiced] > P"))
     .ends_with("this list needs a list of 3 different sounds opposite it")
   expect rule_mistake("V > [stressed]").starts_with("5: a rule can ask about stress")

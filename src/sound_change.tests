@@ -28,6 +28,8 @@ test "the usual kinds of change" {
   expect once(`P > {f s ts} // s _`, "pastika") == "fasˈti.tsa"
   expect once("[nasal] > [@place] / _ [stop @place]", "anpanka") == "amˈpaŋ.ka"
   expect once("C$1 $1 > $1", "attakta") == "aˈtak.ta"
+  expect once(each("$1[stop] $1 > $1", "[stop]$1 $1 > $1", "$1$1 > $1 // _ i"), "attassi")
+    == "aˈtas.si"
   expect once("V$1 r > r $1 / C _ C", "karta") == "ˈkra.ta"
   expect once("a n > [long] ∅ / _ s", "ansa") == "ˈaː.sa"
   expect once("∅ > e / # _ s C", "spata") == "esˈpa.ta"
