@@ -1,6 +1,7 @@
 // The command: reads a family's file, and prints what becomes of its words.
 import cli
 import io
+import unicode
 import ./family_file { read_family }
 import ./languages { Family, Language, Year }
 import ./report
@@ -29,7 +30,8 @@ data Refused { message: Text }
 
 fn choose_languages(family: Family, options: Options) -> List<Language> {
   named = options.languages.map(name => {
-    copy (family.find(name) else fail Refused { message: "there's no language named {name}" })
+    found = family.find(unicode.nfc(name))
+    copy (found else fail Refused { message: "there's no language named {name}" })
   })
 
   chosen = if named.is_empty() { family.languages() } else { named }

@@ -35,6 +35,7 @@ fn with_tool(scene: fn()) {
     ("river", river),
     ("small", small_file),
     ("gaps", gaps_file),
+    ("accent", "sound a: []\nnucleus: a\nlanguage Se\u{301}\n"),
     ("wrong", "feature voiced\nsound b: [voised]\n"),
   ]
   scenarios.run(main, autostart: false, files: files, scene)
@@ -66,6 +67,13 @@ test "the languages and the year can be chosen" with scenarios {
       """)
     expect run_command("small table --at -5")
       == printed("meaning  Old\nstone    ˈpa.ta\nfoot     ˈpa.da")
+  })
+}
+
+test "a language is found however its accents are encoded" with scenarios {
+  with_tool(() => {
+    name = each("Se\u{301}", "S\u{e9}")
+    expect run_command("accent table -l {name}") == printed("meaning  S\u{e9}")
   })
 }
 
