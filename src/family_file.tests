@@ -73,5 +73,9 @@ test "a mistake in a branch is reported" {
   expect mistake_in_branch("language Other") == "expected `from`"
   expect mistake_in_branch("language A from B at 1").starts_with("the parent has to be")
   expect mistake_in_branch("sound dz: ts[voiced]").starts_with("the whole family shares this")
+  expect mistake_in_branch("language Old from New at 400").starts_with("there's already")
+  expect mistake_in_branch("change 400: C$ > ∅") == "expected a number after `$`"
+  expect mistake_in_branch("change 400: [@labial] > ∅") == "`labial` isn't a feature"
+  expect mistake_in_branch("stress 400: third").starts_with("expected first, second")
   expect mistake_in_branch("stress 400: last if heavy") == "expected `else`"
 }

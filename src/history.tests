@@ -36,6 +36,11 @@ test "a loan is stressed by the rule in force when it arrives" {
     == ["Old: ˈpa.ta.ki ˈpa.ta.mi pa.taˈmi"]
 }
 
+test "with no rule for stress, only a marked word has any" {
+  languages = "language Old\nword paˈta: x\nstress 1: none\nborrow 2 pata: y\nborrow 2 paˈta: z"
+  expect outcomes(languages) == ["Old: pa.ta pa.ta paˈta"]
+}
+
 test "new onsets move the syllable breaks, but not the stress" {
   expect outcomes("""
     language Old

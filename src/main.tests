@@ -156,6 +156,7 @@ test "a wrong file or command line prints nothing but the reason" with scenarios
   with_tool(() => {
     expect run_command("wrong") == refused("wrong:2:11: `voised` isn't a feature")
     expect run_command("x") == refused("x: no such file or folder")
+    expect run_command("small cognates").exit_code == 2
     expect run_command("small -l North") == refused("there's no language named North")
     expect run_command("small -l West --at 99") == refused("West hasn't split off yet in 99")
   })

@@ -173,3 +173,9 @@ test "a message names the first few words that stopped" {
   messages = problem_messages(Survey(file.inventory, file.family.languages()))
   expect messages.size == 1 and messages[0].ends_with(`"w3", "w4" and 2 more`)
 }
+
+test "words that no change brought together are told apart from those that one did" {
+  file = samples.family("language Old\nword pa: a\nword pa: b\nword ti: c\nborrow 1 ti: d")
+  expect homophone_lists(Survey(file.inventory, file.family.languages()))
+    == "Old\n  ˈpa  a = b, from the start\n  ˈti  c = d, since \"d\" was borrowed\n"
+}
