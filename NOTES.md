@@ -16,3 +16,24 @@
 5. A word's history is the whole truth: the changes run in the order I wrote, none is skipped, and
    the steps lead to the form in the table.
 6. Words are listed as sounding alike exactly when they have the same sounds and stress.
+
+## Other rules that a user would notice
+- Only the first mistake in a file is reported, by line and column, and nothing else is printed.
+- Brackets that match no declared sound are a mistake in the file. A result that's no declared sound
+  is only reported when a word needs it.
+- Only the languages and words that were asked for are run, so only their problems are reported.
+- A `repeat` hasn't settled if it's still changing a word after as many further passes as the word
+  had sounds plus 100, or has added more sounds than that.
+- Of two targets that overlap, the left one is changed.
+- If a variable could stand for several things, the first environment that fits decides, and within
+  it the match that takes the fewest sounds next to the target, left side first.
+- When a stressed vowel is replaced along with others, the stress keeps its place among the nuclei
+  of the result, or takes the last of them.
+- A word that's too short for the stress rule is stressed on the nearest syllable that it has.
+- A loan with no stress mark is stressed by the rule in force when it arrives.
+- A loan never replaces a word with the same meaning. Each has its own row.
+- A word with no nucleus has no syllables, so none of its sounds is in any position. A word that
+  loses every sound is shown as `∅`.
+- Words that were alike from the start, or on arrival, are listed as sounding alike too, and say so.
+- `history` finds a word by its meaning in any case, or by any part of it between commas.
+- A letter with an accent is the same however it's encoded.
