@@ -137,8 +137,8 @@ Proved, for every run that finishes:
 - No two sounds have the same features. Altering a sound's features gives the sound that has exactly
   the new ones, and fails only if there's none. A word that has stopped stays stopped. That the
   failure stops the word and is reported is only tested.
-- The groups of words that sound alike are exactly those of two or more with the same form. Since
-  when they've been alike is only tested.
+- Given each word's final form, the groups that sound alike are exactly those of two or more with
+  the same form. Since when they've been alike is only tested.
 
 Checked on every run: a `repeat` only gives a form that one more pass leaves alone.
 

@@ -13,7 +13,12 @@ pub type Year = Int
 // Its line in the file tells it apart from others with the same meaning.
 pub data Entry { line: Int, meaning: Text, spelling: Spelling, home: Text, arrival: Year? }
 
-fn Entry.arrives_after(self, year: Year) -> Bool { @arrival is some(arrival) and arrival > year }
+fn Entry.arrives_after(self, year: Year) -> Bool {
+  // A word that's inherited, or borrowed by the end of the year, is there for a branch to take.
+  claim (not result) == (@arrival is none or (@arrival is some(arrival) and arrival <= year))
+
+  @arrival is some(arrival) and arrival > year
+}
 
 // A meaning such as "father, parent" answers to either of its parts, as well as to the whole.
 pub fn Entry.means(self, asked: Str) -> Bool {
