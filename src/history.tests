@@ -36,6 +36,24 @@ test "a loan is stressed by the rule in force when it arrives" {
     == ["Old: ˈpa.ta.ki ˈpa.ta.mi pa.taˈmi"]
 }
 
+test "a loan isn't first stressed by a rule that only comes later" {
+  expect outcomes("""
+    language Old
+    stress 1: first
+    borrow 2 katata: x
+    change 3: a[stressed] > o
+    stress 4: last
+    """)
+    == ["Old: ko.taˈta"]
+}
+
+test "a new setting for stress or onsets leaves the other as it last was" {
+  expect outcomes("language Old\nstress 1: first\nonsets 2: C\nborrow 3 katata: x")
+    == ["Old: ˈka.ta.ta"]
+  expect outcomes("language Old\nonsets 1: C, t r\nstress 2: first\nborrow 3 katrata: x")
+    == ["Old: ˈka.tra.ta"]
+}
+
 test "with no rule for stress, only a marked word has any" {
   languages = "language Old\nword paˈta: x\nstress 1: none\nborrow 2 pata: y\nborrow 2 paˈta: z"
   expect outcomes(languages) == ["Old: pa.ta pa.ta paˈta"]

@@ -43,6 +43,24 @@ test "the nearest sound wins when a variable could be bound in two ways" {
   expect once("e > [@back] / [high @back] []* _", "iute") == "iˈu.to"
 }
 
+test "a variable is the same on both sides of the target" {
+  expect once("f > ∅ / V$1 _ $1", "afa") == "ˈa.a"
+  expect once("f > ∅ / V$1 _ $1", "afi") == "ˈa.fi"
+}
+
+test "every exception counts" {
+  expect once("p > f // s _, m _", "aspa") == "ˈas.pa"
+  expect once("p > f // s _, m _", "ampa") == "ˈam.pa"
+  expect once("p > f // s _, m _", "arpa") == "ˈar.fa"
+}
+
+test "an exception knows what the variables stand for" {
+  expect once("[stop]$1 > [voiced] / V _ // _ $1", "atka") == "ˈad.ka"
+  expect once("[stop]$1 > [voiced] / V _ // _ $1", "atta") == "ˈat.ta"
+  expect once("t > d / V$1 _ // _ $1", "ati") == "ˈa.di"
+  expect once("t > d / V$1 _ // _ $1", "ata") == "ˈa.ta"
+}
+
 test "an unmarked rule never sees its own output" {
   expect once("V > [back] / [back] C* _", "putiti") == "puˈtu.ti"
   expect once("V > [back] / _ C* [back]", "pititu") == "piˈtu.tu"
@@ -78,6 +96,12 @@ test "stress stays on its vowel, unless that's lost" {
   expect once("a i > e", "pataˈi") == "paˈte"
   expect once("V$1 t V$2 > $1 $2 t", "paˈti") == "paˈit"
   expect once("i > j", "ˈpiatata") == "pjaˈta.ta"
+}
+
+test "stress stays on its vowel when a sound is inserted next to it" {
+  expect once("∅ > j / _ V[stressed]", "ˈatatata") == "ˈja.ta.ta.ta"
+  expect once("∅ > i / _ V[stressed]", "ˈatatata") == "iˈa.ta.ta.ta"
+  expect once("∅ > i / V[stressed] _", "ˈatatata") == "ˈa.i.ta.ta.ta"
 }
 
 const targets = ["V", "C$1", "P", "t", "[@place]", "[stressed]", `{a i}[coda]`, "$2", "∅"]
