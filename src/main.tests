@@ -1,5 +1,7 @@
 // These tests run the real main on a simulated machine.
+import random
 import server/scenarios { CommandResult, run_command, start_command }
+import ./model_family { draw_family }
 import ./samples
 
 const river: Str = embed "../examples/river.txt"
@@ -149,6 +151,17 @@ test "with no command, all three reports are printed" with scenarios {
     expect run_command("river").stdout
       == "== Related words ==\n{parts[0]}\n"
         + "== Histories ==\n{parts[1]}\n== Words that sound alike ==\n{parts[2]}"
+  })
+}
+
+test "all that's printed agrees with the model" (seed: u64) with scenarios {
+  var rng = random.new(seed)
+  family = draw_family(edit rng)
+  request = family.draw_request(edit rng)
+  (stdout, stderr) = family.output(request)
+  scenarios.run(main, autostart: false, files: [("family", family.file)], () => {
+    expect run_command(request.arguments())
+      == CommandResult { exit_code: if stderr.is_empty() { 0 } else { 1 }, stdout, stderr }
   })
 }
 

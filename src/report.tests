@@ -1,4 +1,5 @@
 // Compares the reports with a slow model that's written from README.md and works on plain letters.
+// It leaves out stress and syllables, which the model_*.tests files have, but its inputs shrink.
 import ./samples
 
 // `letters` are the ones that it matches, where # is the edge of the word. There's no voiced f, so
