@@ -8,10 +8,19 @@ pub type Word {
   pub readonly syllables: List<Syllable>,
   pub readonly stress: Size?,
 }
+  claim if @stress is some(index) { index < @syllables.size }
 
 // Stresses the nucleus at `stressed`. If there's none there, the language's rule places the stress.
 pub fn Word.new(take sounds: List<SoundId>, stressed: Size?, prosody: Prosody) -> Word {
   claim result.sounds == old sounds
+  claim result.syllables == prosody.divide(result.sounds)
+  claim if stressed is some(at)
+      and at < result.sounds.size
+      and prosody.nuclei.has(result.sounds[at]) {
+    result.stressed_sound() == at
+  } else {
+    result.stress == prosody.stress.choose(result.syllables)
+  }
 
   syllables = prosody.divide(sounds)
   kept = syllables.find_where(syllable => stressed == syllable.nucleus)
