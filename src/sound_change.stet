@@ -20,6 +20,36 @@ pub fn Output.variables(self) -> List<Variable> {
   all
 }
 
+// The sound that an output starts from, for a match of `target`.
+spec fn Output.base(self, target: [SoundId], bindings: Bindings) -> SoundId? {
+  match @source {
+    :given(sound) => sound
+    :matched(index) => target.get(index)
+    :paired(index, partners) => partners.get(try target.get(index))
+    :remembered(variable) => bound_to(bindings, variable)
+  }
+}
+
+// Whether `choices` has the values that the output gives, and is like its base in everything else.
+spec fn Output.asks_for(
+  self,
+  choices: [Size],
+  target: [SoundId],
+  bindings: Bindings,
+  inventory: Inventory,
+) -> Bool {
+  base = @base(target, bindings) else return false
+  sound = inventory.sounds.get(base) else return false
+  choices.size == sound.choices.size and every feature, choice in choices {
+    if @agrees.has(feature) or @values.any(value => value.feature == feature) {
+      (@agrees.has(feature) and bound_to(bindings, :value_of(feature)) == choice)
+        or @values.any(value => value.feature == feature and value.choice == choice)
+    } else {
+      choice == sound.choices[feature]
+    }
+  }
+}
+
 // Every variable in `outputs` is bound by any match of the pattern.
 pub data Rule { pattern: Pattern, outputs: List<Output>, repeats: Bool }
 
@@ -40,6 +70,11 @@ pub fn Rule.apply(self, word: Word, inventory: Inventory, prosody: Prosody) -> W
   }
 
   claim if not @repeats { never fails Problem.never_settles }
+
+  // A missing sound is never passed over, and what's reported is one that's missing.
+  claim if @find_edits(word, inventory) fails problem { fails problem }
+  claim if not @repeats and @find_edits(word, inventory) succeeds { succeeds }
+  claim if fails Problem.undeclared(missing) { inventory.lacks(missing.choices) }
 
   // A marked rule isn't left half done.
   claim if succeeds and @repeats { @pass(result, inventory, prosody) == result }
@@ -99,6 +134,28 @@ fn Rule.find_edits(self, word: Word, inventory: Inventory) -> List<Edit> {
     }
   }
 
+  // Each new sound has exactly the features that the rule asks for at that match.
+  claim if succeeds {
+    every found in result {
+      @pattern.match_at(word, found.start, inventory) is some(bindings)
+        and @gives(found.sounds, word.sounds[found.start..found.end], bindings, inventory)
+    }
+  }
+
+  // It only fails for a combination that a match asks for, and that no sound has.
+  claim if fails Problem.undeclared(missing) {
+    inventory.lacks(missing.choices) and any start in 0..word.sounds.size + 1 {
+      @pattern.match_at(word, start, inventory) is some(bindings) and any output in @outputs {
+        output.asks_for(
+          missing.choices,
+          word.sounds[start..start + @pattern.target.size],
+          bindings,
+          inventory,
+        )
+      }
+    }
+  }
+
   var edits = List<Edit>()
   for start in 0..word.sounds.size + 1 {
     if edits.last() is some(previous) and start < previous.end { continue }
@@ -111,7 +168,32 @@ fn Rule.find_edits(self, word: Word, inventory: Inventory) -> List<Edit> {
   edits
 }
 
+// Whether `sounds` has one declared sound for each output, with the features that it asks for.
+spec fn Rule.gives(
+  self,
+  sounds: [SoundId],
+  target: [SoundId],
+  bindings: Bindings,
+  inventory: Inventory,
+) -> Bool {
+  sounds.size == @outputs.size and every index, sound in sounds {
+    sound < inventory.sounds.size
+      and @outputs[index].asks_for(inventory.sounds[sound].choices, target, bindings, inventory)
+  }
+}
+
 fn Output.make(self, target: [SoundId], bindings: Bindings, inventory: Inventory) -> SoundId {
+  claim if succeeds {
+    result < inventory.sounds.size
+      and @asks_for(inventory.sounds[result].choices, target, bindings, inventory)
+  }
+
+  claim if fails Problem.undeclared(missing) {
+    inventory.lacks(missing.choices)
+      and @asks_for(missing.choices, target, bindings, inventory)
+      and @base(target, bindings) == missing.source
+  }
+
   base = match @source {
     :given(sound) => sound
     :matched(index) => target[index]

@@ -43,6 +43,10 @@ pub fn Inventory.declare(edit self, take sound: Sound) {
   @sounds.push(sound)
 }
 
+pub spec fn Inventory.lacks(self, choices: [Size]) -> Bool {
+  every sound in @sounds { sound.choices != choices }
+}
+
 // Returns the choices with each of `values` put in.
 pub fn with_values(choices: [Size], values: [Value]) -> List<Size> {
   claim result.size == choices.size
