@@ -32,6 +32,11 @@ pub fn derive(language: Language, entry: Entry, inventory: Inventory) -> History
     )
   }
 
+  // It's first divided and stressed by the settings of the last change that it missed.
+  claim result.forms[0] is :spoken(word)
+    and word
+      == Word(entry.spelling.sounds, entry.spelling.stressed, language.prosody_after(result.missed))
+
   // A loan that's newer than every change keeps the sounds that it came with.
   claim if entry.arrival is some(year) and language.changes.all(change => change.year <= year) {
     result.outcome() is :spoken(word) and word.sounds == entry.spelling.sounds
@@ -50,6 +55,39 @@ pub fn derive(language: Language, entry: Entry, inventory: Inventory) -> History
 fn undergo(form: Frozen<Form>, change: Frozen<Change>, inventory: Inventory) -> Frozen<Form> {
   // Once a word has stopped, no later change makes up a form for it.
   claim if form is :stopped(_, _) { identical(result, form) }
+
+  // A rule is applied once. If it fails, the word stops, and keeps that change and that problem.
+  claim if form is :spoken(word) and change.action is :rule(rule) {
+    if rule.apply(word, inventory, change.prosody) returns next {
+      result is :spoken(now) and now == next
+    }
+  }
+
+  claim if form is :spoken(word) and change.action is :rule(rule) {
+    if rule.apply(word, inventory, change.prosody) fails problem {
+      result is :stopped(by, why) and identical(by, change) and why == problem
+    }
+  }
+
+  // A new setting never alters a sound or stops a word, and divides the word afresh.
+  claim if form is :spoken(word) and change.action is not :rule(_) {
+    result is :spoken(now)
+      and now.sounds == word.sounds
+      and now.syllables == change.prosody.divide(word.sounds)
+  }
+
+  // A new rule for stress overrides the word's own. New onsets leave it on its vowel.
+  claim if form is :spoken(_) and change.action is :new_stress {
+    result is :spoken(now) and now.stress == change.prosody.stress.choose(now.syllables)
+  }
+
+  claim if form is :spoken(word)
+      and change.action is :new_onsets
+      and word.stressed_sound() is some(at)
+      and at < word.sounds.size
+      and change.prosody.nuclei.has(word.sounds[at]) {
+    result is :spoken(now) and now.stressed_sound() == at
+  }
 
   :spoken(word) = form else return form
   next = match change.action {

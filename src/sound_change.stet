@@ -76,6 +76,14 @@ pub fn Rule.apply(self, word: Word, inventory: Inventory, prosody: Prosody) -> W
   claim if not @repeats and @find_edits(word, inventory) succeeds { succeeds }
   claim if fails Problem.undeclared(missing) { inventory.lacks(missing.choices) }
 
+  // An unmarked rule makes one pass. A marked rule makes one or more, and does nothing else.
+  claim if succeeds and not @repeats { result == @pass(word, inventory, prosody) }
+  claim if succeeds {
+    any count in 1..word.sounds.size + spare_passes + 2 {
+      @after_passes(count, word, inventory, prosody) == result
+    }
+  }
+
   // A marked rule isn't left half done.
   claim if succeeds and @repeats { @pass(result, inventory, prosody) == result }
 
@@ -83,7 +91,9 @@ pub fn Rule.apply(self, word: Word, inventory: Inventory, prosody: Prosody) -> W
   if not @repeats { return current }
 
   allowance = word.sounds.size + spare_passes
-  for _ in 0..allowance {
+  for further in 0..allowance {
+    invariant @after_passes(further + 1, word, inventory, prosody) == current
+
     if current.sounds.size > word.sounds.size + allowance { break }
     next = @pass(current, inventory, prosody)
     if next == current { return current }
@@ -91,6 +101,19 @@ pub fn Rule.apply(self, word: Word, inventory: Inventory, prosody: Prosody) -> W
   }
 
   fail Problem.never_settles
+}
+
+// This is none if one of the passes fails.
+spec fn Rule.after_passes(
+  self,
+  count: Int,
+  word: Word,
+  inventory: Inventory,
+  prosody: Prosody,
+) -> Word? {
+  if count <= 0 { return word }
+  before = try @after_passes(count - 1, word, inventory, prosody)
+  if @pass(before, inventory, prosody) returns next { next } else { none }
 }
 
 // Changes every match at once.
