@@ -39,6 +39,14 @@ pub data Change {
   prosody: Frozen<Prosody>,
 }
 
+// Whether the change leaves every setting as it was, but for the one that it's about.
+pub spec fn Change.keeps_the_rest_of(self, before: Prosody) -> Bool {
+  identical(@prosody.nuclei, before.nuclei)
+    and identical(@prosody.heavy_nuclei, before.heavy_nuclei)
+    and (@action is :new_onsets or identical(@prosody.onsets, before.onsets))
+    and (@action is :new_stress or @prosody.stress == before.stress)
+}
+
 // A language in a line of descent. The family's ancestor has no year of its own.
 pub data Stage { name: Text, split: Year? }
 
@@ -54,6 +62,11 @@ pub type Language {
 }
   claim every i in 0..@changes.size {
     every j in 0..i { @changes[j].year <= @changes[i].year }
+  }
+
+  // A setting lasts until a change of its own kind replaces it.
+  claim every index, change in @changes {
+    change.keeps_the_rest_of(if index == 0 { @first_prosody } else { @changes[index - 1].prosody })
   }
 
   // Nothing gets in from outside the language's own line of descent.
@@ -77,6 +90,10 @@ pub fn Language.changes_until(self, year: Year) -> Size {
 
 // Returns the prosody that's in force once the first `count` changes have run.
 pub fn Language.prosody_after(self, count: Size) -> read Prosody {
+  claim if count > 0 { identical(result, @changes[count - 1].prosody.value) }
+  claim if count < @changes.size { @changes[count].keeps_the_rest_of(result) }
+  claim if count == 0 { identical(result, @first_prosody) }
+
   if count == 0 { @first_prosody } else { @changes[count - 1].prosody }
 }
 
@@ -129,6 +146,7 @@ pub fn Family.branch(edit self, name: Str, parent: Str, year: Year) {
   claim if succeeds {
     (old self).find(parent) is some(source)
       and source.name() == parent
+      and identical(@latest.first_prosody, source.first_prosody)
       and @latest.ancestors == source.ancestors + [source.stage]
       and identical(@latest.changes, source.changes.filter(change => change.year <= year))
       and identical(@latest.entries, source.entries.filter(entry => not entry.arrives_after(year)))
@@ -141,6 +159,7 @@ pub fn Family.branch(edit self, name: Str, parent: Str, year: Year) {
 
 pub fn Family.add_change(edit self, take change: Change) {
   require change.home == @latest.name()
+  proved require change.keeps_the_rest_of(@latest.prosody_after(@latest.changes.size))
   claim if succeeds {
     identical(@latest.changes, old @latest.changes + [Frozen.of(old change)])
   }
