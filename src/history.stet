@@ -37,6 +37,17 @@ pub fn derive(language: Language, entry: Entry, inventory: Inventory) -> History
     and word
       == Word(entry.spelling.sounds, entry.spelling.stressed, language.prosody_after(result.missed))
 
+  // Every form is divided by the settings of its own time.
+  claim every step, form in result.forms {
+    if form is :spoken(word) {
+      word.syllables == language.prosody_after(result.missed + step).divide(word.sounds)
+    }
+  }
+
+  claim if result.outcome() is :spoken(word) {
+    word.syllables == language.prosody_after(language.changes.size).divide(word.sounds)
+  }
+
   // A loan that's newer than every change keeps the sounds that it came with.
   claim if entry.arrival is some(year) and language.changes.all(change => change.year <= year) {
     result.outcome() is :spoken(word) and word.sounds == entry.spelling.sounds

@@ -44,6 +44,22 @@ pub fn find_homophones(column: Column, inventory: Inventory) -> List<Homophones>
   groups
 }
 
+// Groups go by whole words, syllables and all. That never parts two words of one language that have
+// the same sounds and stress, however they came by them.
+pub proof fn sounds_and_stress_decide(
+  language: Language,
+  a: Entry,
+  b: Entry,
+  inventory: Inventory,
+) {
+  claim if derive(language, a, inventory) returns first
+      and derive(language, b, inventory) returns second
+      and first.outcome() is :spoken(one)
+      and second.outcome() is :spoken(other) {
+    (one == other) == (one.sounds == other.sounds and one.stress == other.stress)
+  }
+}
+
 fn find_cause(language: Language, entries: [Frozen<Entry>], inventory: Inventory) -> Cause {
   histories = entries.map(entry => derive(language, entry, inventory))
   all_present = histories.map(history => history.missed).max() else panic("a group has words")

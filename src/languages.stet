@@ -69,6 +69,11 @@ pub type Language {
     change.keeps_the_rest_of(if index == 0 { @first_prosody } else { @changes[index - 1].prosody })
   }
 
+  // No two words share a line, which is what they're looked up by.
+  claim every i in 0..@entries.size {
+    every j in 0..i { @entries[j].line < @entries[i].line }
+  }
+
   // Nothing gets in from outside the language's own line of descent.
   claim every change in @changes { is_in_line(change.home, @stage, @ancestors) }
   claim every entry in @entries { is_in_line(entry.home, @stage, @ancestors) }
@@ -174,6 +179,12 @@ pub fn Family.add_change(edit self, take change: Change) {
 
 pub fn Family.add_entry(edit self, take entry: Entry) {
   require entry.home == @latest.name()
+  require not (@latest.entries.last() is some(last) and last.line >= entry.line)
+  claim if succeeds {
+    identical(@latest.entries, old @latest.entries + [Frozen.of(old entry)])
+  }
+
+  claim identical(@latest.changes, old @latest.changes)
 
   if entry.arrival is some(year) { @latest.check_exists_before(year) }
   @latest.entries.push(Frozen.of(entry))

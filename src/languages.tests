@@ -14,7 +14,8 @@ fn Family.change_in(edit self, year: Year) {
 
 fn Family.borrow_in(edit self, year: Year) {
   spelling = Spelling { sounds: [], stressed: none }
-  @add_entry(Entry { line: 0, meaning: "", spelling, home: @latest.name(), arrival: year })
+  line = (@latest.entries.last()?.line else 0) + 1
+  @add_entry(Entry { line, meaning: "", spelling, home: @latest.name(), arrival: year })
 }
 
 fn Language.years(self) -> Text {

@@ -84,6 +84,11 @@ pub fn Rule.apply(self, word: Word, inventory: Inventory, prosody: Prosody) -> W
     }
   }
 
+  // The syllables never go stale.
+  claim if succeeds and word.syllables == prosody.divide(word.sounds) {
+    result.syllables == prosody.divide(result.sounds)
+  }
+
   // A marked rule isn't left half done.
   claim if succeeds and @repeats { @pass(result, inventory, prosody) == result }
 
@@ -123,6 +128,19 @@ fn Rule.pass(self, word: Word, inventory: Inventory, prosody: Prosody) -> Word {
   }
 
   claim never fails Problem.never_settles
+
+  // Stress stays on its vowel. Only if that's lost, or there was none, does the language place it.
+  claim if succeeds and word.syllables == prosody.divide(word.sounds) {
+    if @find_edits(word, inventory).is_empty() {
+      result == word
+    } else if word.stressed_sound() is some(at)
+        and keeps_a_vowel(at, @find_edits(word, inventory), prosody) {
+      result.stressed_sound() is some(now)
+        and is_heir(now, at, word.sounds, @find_edits(word, inventory))
+    } else {
+      result.stress == prosody.stress.choose(result.syllables)
+    }
+  }
 
   edits = @find_edits(word, inventory)
   if edits.is_empty() { return word }
@@ -258,14 +276,80 @@ fn splice(sounds: [SoundId], edits: [Edit]) -> List<SoundId> {
   output
 }
 
+// Whether the edits are inside a word of this size, from left to right, and don't overlap.
+spec fn are_in_order(edits: [Edit], size: Int) -> Bool {
+  every i in 0..edits.size {
+    edits[i].end <= size and every j in 0..i { edits[j].end <= edits[i].start }
+  }
+}
+
+// Whether the vowel at `at` is left alone, or replaced by sounds that have a vowel among them.
+spec fn keeps_a_vowel(at: Int, edits: [Edit], prosody: Prosody) -> Bool {
+  every change in edits {
+    if change.start <= at < change.end {
+      any sound in change.sounds { prosody.nuclei.has(sound) }
+    }
+  }
+}
+
+// Whether the sound at `now` in the edited word is the very one that was at `at`, or is among those
+// that replaced it.
+spec fn is_heir(now: Int, at: Int, sounds: [SoundId], edits: [Edit]) -> Bool {
+  if not (0 <= at < sounds.size) { return false }
+  passed = edits.find_where(change => change.end > at) else edits.size
+  if edits.get(passed) is some(change) and change.start <= at {
+    0 <= now - spliced(sounds[..change.start], edits[..passed]).size < change.sounds.size
+  } else {
+    now == spliced(sounds[..at], edits[..passed]).size
+  }
+}
+
+// What's been made of the start of a word is the start of what's made of all of it.
+proof fn start_is_kept(sounds: [SoundId], edits: [Edit], cut: Int, passed: Int) {
+  require 0 <= cut <= sounds.size, 0 <= passed <= edits.size, are_in_order(edits, sounds.size)
+  require every i in 0..edits.size {
+    if i < passed { edits[i].end <= cut } else { cut <= edits[i].start }
+  }
+
+  claim spliced(sounds[..cut], edits[..passed]).is_prefix_of(spliced(sounds, edits))
+
+  if passed < edits.size {
+    start_is_kept(sounds[..edits[edits.size - 1].start], edits[..edits.size - 1], cut, passed)
+  }
+}
+
 // Returns where the stressed nucleus is after the edits. If it was the nth nucleus of a target, the
 // stress passes to the nth nucleus of what replaced that, or else to the last one.
 fn stress_after(word: Word, edits: [Edit], prosody: Prosody) -> Size? {
+  proved require are_in_order(edits, word.sounds.size)
+  claim if word.stressed_sound() is some(at) {
+    if at < word.sounds.size and prosody.nuclei.has(word.sounds[at]) {
+      if keeps_a_vowel(at, edits, prosody) {
+        result is some(now)
+          and is_heir(now, at, word.sounds, edits)
+          and spliced(word.sounds, edits).get(now) is some(sound)
+          and prosody.nuclei.has(sound)
+      } else {
+        result is none
+      }
+    }
+  } else {
+    result is none
+  }
+
   stressed = try word.stressed_sound()
   var shift = 0
-  for change in edits {
+  for index, change in edits {
+    invariant every earlier in edits[..index] { earlier.end <= stressed }
+    invariant every end in 0..word.sounds.size + 1 {
+      if index == 0 or edits[index - 1].end <= end {
+        spliced(word.sounds[..end], edits[..index]).size == end + shift
+      }
+    }
+
     if stressed < change.start { break }
     if stressed < change.end {
+      proof start_is_kept(word.sounds, edits, change.end, index + 1)
       rank = word.sounds[change.start..stressed].count(sound => prosody.nuclei.has(sound))
       nuclei = prosody.divide(change.sounds).map(syllable => syllable.nucleus)
       return change.start + shift + (try nuclei.first_items(rank + 1).last())
@@ -274,5 +358,7 @@ fn stress_after(word: Word, edits: [Edit], prosody: Prosody) -> Size? {
     shift += change.sounds.size - (change.end - change.start)
   }
 
+  spec passed = edits.find_where(change => change.end > stressed) else edits.size
+  proof if stressed < word.sounds.size { start_is_kept(word.sounds, edits, stressed + 1, passed) }
   stressed + shift
 }

@@ -7,6 +7,25 @@ import ./words { Word }
 // `outcomes` is keyed by each entry's line.
 pub data Column { language: Language, outcomes: Map<Int, Frozen<Form>> }
 
+fn Column.new(language: Language, inventory: Inventory) -> Column {
+  claim identical(result.language, language)
+
+  // It has the form that each of the language's histories ends with, and no other.
+  claim every entry in language.entries {
+    result.outcomes.get(entry.line) is some(form)
+      and identical(form, derive(language, entry, inventory).outcome())
+  }
+
+  claim every line, _ in result.outcomes { language.entries.any(entry => entry.line == line) }
+
+  var outcomes = Map<Int, Frozen<Form>>()
+  for entry in language.entries {
+    outcomes[entry.line] = derive(language, entry, inventory).outcome()
+  }
+
+  Column { language, outcomes }
+}
+
 // Returns none if the word stopped.
 pub fn Column.word_for(self, entry: Entry) -> Word? {
   if @outcomes[entry.line] is :spoken(word) { word } else { none }
@@ -16,14 +35,12 @@ pub fn Column.word_for(self, entry: Entry) -> Word? {
 pub data Survey { inventory: Inventory, columns: List<Column>, entries: List<Frozen<Entry>> }
 
 pub fn Survey.new(take inventory: Inventory, languages: [Language]) -> Survey {
-  columns = languages.map(language => {
-    outcomes = Map.of(language.entries, entry => {
-      (entry.line, derive(language, entry, inventory).outcome())
-    })
+  claim result.columns.size == languages.size
+  claim every index, column in result.columns {
+    identical(column, Column(languages[index], result.inventory))
+  }
 
-    Column { language, outcomes }
-  })
-
+  columns = languages.map(language => Column(language, inventory))
   var entries = languages.flat_map(language => language.entries)
   entries.sort_by(entry => entry.line)
   entries.dedup_by(entry => entry.line)
