@@ -33,6 +33,13 @@ pub fn bound_to(bindings: Bindings, variable: Variable) -> Size? {
   (try bindings.first_where(binding => binding.0 == variable)).1
 }
 
+// Whether `full` gives every variable that's in `part` the same value.
+spec fn extends(full: Bindings, part: Bindings) -> Bool {
+  every variable: Variable {
+    if bound_to(part, variable) is some(value) { bound_to(full, variable) == value }
+  }
+}
+
 // Returns whether every match gives the variable a value.
 pub fn Pattern.always_binds(self, variable: Variable) -> Bool {
   @target.any(item => item.variables.has(variable)) or @environments.all(environment => {
@@ -47,16 +54,54 @@ pub fn Pattern.always_binds(self, variable: Variable) -> Bool {
 pub fn Pattern.match_at(self, word: Word, start: Size, inventory: Inventory) -> Bindings? {
   claim if result is not none { start + @target.size <= word.sounds.size }
 
+  // With one value for each variable, the target and an environment fit. No exception does,
+  // whatever its other variables stand for.
+  claim if result is some(bindings) { @holds(Search { word, inventory }, start, bindings) }
+  claim if result is some(bindings) {
+    every full: Bindings {
+      if extends(full, bindings) { not @is_excepted(Search { word, inventory }, start, full) }
+    }
+  }
+
+  // A place where they fit is only passed over if an exception can fit along with them.
+  claim if result is none
+      and any full: Bindings { @holds(Search { word, inventory }, start, full) } {
+    any full: Bindings {
+      @holds(Search { word, inventory }, start, full)
+        and @is_excepted(Search { word, inventory }, start, full)
+    }
+  }
+
   end = start + @target.size
   if end > word.sounds.size { return none }
   search = Search { word, inventory }
   var bindings: Bindings = []
-  for offset, item in @target { bindings = try search.bind(item, start + offset, bindings) }
+  for offset, item in @target {
+    invariant every full: Bindings {
+      extends(full, bindings)
+        == every done in 0..offset { search.describes(@target[done], start + done, full) }
+    }
 
-  for environment in @environments {
-    for fit in search.fits(environment, start, end, bindings) {
-      if @exceptions.all(exception => search.fits(exception, start, end, fit).is_empty()) {
-        return fit
+    bindings = try search.bind(item, start + offset, bindings)
+  }
+
+  spec is_blocked = any full: Bindings {
+    @holds(search, start, full) and @is_excepted(search, start, full)
+  }
+
+  for tried, environment in @environments {
+    invariant is_blocked or every earlier in @environments[..tried] {
+      every full: Bindings {
+        not (extends(full, bindings) and search.surrounds(earlier, start, end, full))
+      }
+    }
+
+    for index, fit in search.fits(environment, start, end, bindings) {
+      invariant index == 0 or is_blocked
+
+      if not search.fits_any(@exceptions, start, end, fit) { return fit }
+      prove every full: Bindings {
+        if extends(full, fit) { @holds(search, start, full) }
       }
     }
   }
@@ -67,8 +112,83 @@ pub fn Pattern.match_at(self, word: Word, start: Size, inventory: Inventory) -> 
 type Search { word: read Word, inventory: read Inventory }
 type Direction = left | right
 
+// The spec functions from here to `crosses` say what a match is, once each variable has a value.
+
+spec fn Pattern.holds(self, search: Search, start: Int, full: Bindings) -> Bool {
+  start + @target.size <= search.word.sounds.size
+    and every offset, item in @target { search.describes(item, start + offset, full) }
+    and any each in @environments { search.surrounds(each, start, start + @target.size, full) }
+}
+
+spec fn Pattern.is_excepted(self, search: Search, start: Int, full: Bindings) -> Bool {
+  any each in @exceptions { search.surrounds(each, start, start + @target.size, full) }
+}
+
+spec fn Search.describes(self, item: Item, at: Int, full: Bindings) -> Bool {
+  sound = @word.sounds.get(at) else return false
+  item.sounds.has(sound)
+    and every (position, holds) in item.positions { @word.is_in(at, position) == holds }
+    and every variable in item.variables {
+      bound_to(full, variable) is some(value) and match variable {
+        :sound(_) => value == sound
+        :value_of(feature) =>
+          @inventory.sounds.get(sound) is some(declared) and declared.choices.get(feature) == value
+      }
+    }
+}
+
+spec fn Search.surrounds(
+  self,
+  environment: Environment,
+  start: Int,
+  end: Int,
+  full: Bindings,
+) -> Bool {
+  any to: Size { @reaches(environment.before, :left, start, to, full) }
+    and any to: Size { @reaches(environment.after, :right, end, to, full) }
+}
+
+// Whether the terms, one after another, take just the sounds between two gaps.
+spec fn Search.reaches(
+  self,
+  terms: [Term],
+  direction: Direction,
+  from: Int,
+  to: Int,
+  full: Bindings,
+) -> Bool {
+  last = terms.last() else return from == to
+  any gap: Size {
+    @reaches(terms[..terms.size - 1], direction, from, gap, full)
+      and @crosses(last, direction, gap, to, full)
+  }
+}
+
+spec fn Search.crosses(
+  self,
+  term: Term,
+  direction: Direction,
+  from: Int,
+  to: Int,
+  full: Bindings,
+) -> Bool {
+  (low, high) = if direction is :left { (to, from) } else { (from, to) }
+  match term {
+    :one(item) => high == low + 1 and @describes(item, low, full)
+    :optional(item) => high == low or (high == low + 1 and @describes(item, low, full))
+    :any_number(item) => low <= high and every at in low..high { @describes(item, at, full) }
+    :word_edge => from == to and to == if direction is :left { 0 } else { @word.sounds.size }
+    :syllable_break => from == to and 0 <= to <= @word.sounds.size and @word.has_break_at(to)
+  }
+}
+
 // How far one way of matching has got. `gap` is the position before the sound with that index.
 data Progress { gap: Size, bindings: Bindings }
+
+// Whether one of the ways ends at `gap`, and agrees with `full`.
+spec fn leads_to(ways: [Progress], gap: Int, full: Bindings) -> Bool {
+  any way in ways { way.gap == gap and extends(full, way.bindings) }
+}
 
 // Returns the bindings for each way in which the environment surrounds start..end.
 fn Search.fits(
@@ -78,19 +198,113 @@ fn Search.fits(
   end: Size,
   bindings: Bindings,
 ) -> List<Bindings> {
-  @follow(environment.before, :left, Progress { gap: start, bindings }).flat_map(left => {
-    @follow(environment.after, :right, Progress { gap: end, bindings: left.bindings })
-      .map(right => right.bindings)
-  })
+  proved require start <= end <= @word.sounds.size
+  claim every full: Bindings {
+    (any fit in result { extends(full, fit) })
+      == (extends(full, bindings) and @surrounds(environment, start, end, full))
+  }
+
+  claim every fit in result {
+    extends(fit, bindings) and @surrounds(environment, start, end, fit)
+  }
+
+  var all = List<Bindings>()
+  lefts = @follow(environment.before, :left, Progress { gap: start, bindings })
+  for done, left in lefts {
+    invariant every full: Bindings {
+      (any fit in all { extends(full, fit) })
+        == (any each in lefts[..done] { extends(full, each.bindings) }
+          and any to: Size { @reaches(environment.after, :right, end, to, full) })
+    }
+
+    rights = @follow(environment.after, :right, Progress { gap: end, bindings: left.bindings })
+    prove every full: Bindings {
+      (any right in rights { extends(full, right.bindings) })
+        == (extends(full, left.bindings)
+          and any to: Size { @reaches(environment.after, :right, end, to, full) })
+    } by {
+      prove every right in rights {
+        if extends(full, right.bindings) { leads_to(rights, right.gap, full) }
+      }
+    }
+
+    all.append(rights.map(right => right.bindings))
+  }
+
+  prove every full: Bindings {
+    (any left in lefts { extends(full, left.bindings) })
+      == (extends(full, bindings)
+        and any to: Size { @reaches(environment.before, :left, start, to, full) })
+  } by {
+    prove every left in lefts {
+      if extends(full, left.bindings) { leads_to(lefts, left.gap, full) }
+    }
+  }
+
+  all
+}
+
+fn Search.fits_any(
+  self,
+  environments: [Environment],
+  start: Size,
+  end: Size,
+  bindings: Bindings,
+) -> Bool {
+  proved require start <= end <= @word.sounds.size
+  claim result == any full: Bindings {
+    extends(full, bindings) and any each in environments { @surrounds(each, start, end, full) }
+  }
+
+  for environment in environments {
+    found = @fits(environment, start, end, bindings)
+    if not found.is_empty() {
+      prove extends(found[0], bindings) and @surrounds(environment, start, end, found[0])
+      return true
+    }
+  }
+
+  false
 }
 
 // Follows all the ways to match at once, and merges those that meet. Backtracking would take
 // exponential time on a row of optional terms.
 fn Search.follow(self, terms: [Term], direction: Direction, take from: Progress) -> List<Progress> {
+  proved require from.gap <= @word.sounds.size
+  claim every way in result { way.gap <= @word.sounds.size }
+  claim every full: Bindings {
+    every to: Size {
+      leads_to(result, to, full)
+        == (extends(full, (old from).bindings)
+          and @reaches(terms, direction, (old from).gap, to, full))
+    }
+  }
+
   var ways: List<Progress> = [from]
-  for term in terms {
+  for index, term in terms {
+    invariant every way in ways { way.gap <= @word.sounds.size }
+    invariant every full: Bindings {
+      every to: Size {
+        leads_to(ways, to, full)
+          == (extends(full, (old from).bindings)
+            and @reaches(terms[..index], direction, (old from).gap, to, full))
+      }
+    }
+
     var next = List<Progress>()
-    for way in ways { @advance(term, direction, way, edit next) }
+    for done, way in ways {
+      invariant every each in next { each.gap <= @word.sounds.size }
+      invariant every full: Bindings {
+        every to: Size {
+          leads_to(next, to, full) == any each in ways[..done] {
+            extends(full, each.bindings) and @crosses(term, direction, each.gap, to, full)
+          }
+        }
+      }
+
+      @advance(term, direction, way, edit next)
+    }
+
     ways = if ways.size > 1 { Set.of(next).keys() } else { next }
   }
 
@@ -105,6 +319,17 @@ fn Search.advance(
   way: Progress,
   edit ways: List<Progress>,
 ) {
+  proved require way.gap <= @word.sounds.size
+  proved require every each in ways { each.gap <= @word.sounds.size }
+  claim every each in ways { each.gap <= @word.sounds.size }
+  claim every full: Bindings {
+    every to: Size {
+      leads_to(ways, to, full)
+        == (leads_to(old ways, to, full)
+          or (extends(full, way.bindings) and @crosses(term, direction, way.gap, to, full)))
+    }
+  }
+
   match term {
     :one(item) => if @step(item, direction, way) is some(further) { ways.push(further) }
     :optional(item) => {
@@ -113,7 +338,28 @@ fn Search.advance(
     }
     :any_number(item) => {
       ways.push(way)
-      while @step(item, direction, ways[ways.size - 1]) is some(further) { ways.push(further) }
+      while @step(item, direction, ways[ways.size - 1]) is some(further) {
+        spec last = ways[ways.size - 1]
+
+        invariant ways.size > 0 and every each in ways { each.gap <= @word.sounds.size }
+        invariant if direction is :left { last.gap <= way.gap } else { last.gap >= way.gap }
+        invariant every full: Bindings {
+          extends(full, last.bindings)
+            == (extends(full, way.bindings) and @crosses(term, direction, way.gap, last.gap, full))
+        }
+
+        invariant every full: Bindings {
+          every to: Size {
+            leads_to(ways, to, full)
+              == (leads_to(old ways, to, full)
+                or (extends(full, way.bindings)
+                  and @crosses(term, direction, way.gap, to, full)
+                  and min(way.gap, last.gap) <= to <= max(way.gap, last.gap)))
+          }
+        }
+
+        ways.push(further)
+      }
     }
     :word_edge => if way.gap == @edge(direction) { ways.push(way) }
     :syllable_break => if @word.has_break_at(way.gap) { ways.push(way) }
@@ -132,6 +378,11 @@ fn Search.step(self, item: Item, direction: Direction, way: Progress) -> Progres
 
 // If the item describes the sound at `at`, returns the bindings with its variables added.
 fn Search.bind(self, item: Item, at: Size, bindings: Bindings) -> Bindings? {
+  claim every full: Bindings {
+    (result is some(more) and extends(full, more))
+      == (extends(full, bindings) and @describes(item, at, full))
+  }
+
   sound = @word.sounds[at]
   if not item.sounds.has(sound) { return none }
   if item.positions.any(((position, holds)) => @word.is_in(at, position) != holds) { return none }
