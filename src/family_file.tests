@@ -60,6 +60,8 @@ test "a mistake in the declarations is reported with its place" {
   expect mistake("language L").starts_with("1:1: first say what a syllable needs")
   expect mistake("word a: b") == "1:1: this has to be below a `language`"
   expect mistake("feature \u{1b}[2J") == "1:9: there's a control character here"
+  expect mistake("feature a: b c\nfeature a") == "2:9: `a` is declared twice"
+  expect mistake("feature a: b c\nfeature d: c") == "2:12: `c` is declared twice"
   expect mistake("feature a b").starts_with("1:11: ")
 }
 

@@ -1,3 +1,4 @@
+import ./family_file { read_family }
 import ./samples
 
 // Returns each language's words, as in "Old: ˈpa.ta".
@@ -70,6 +71,35 @@ test "new onsets move the syllable breaks, but not the stress" {
     change 200: C[coda] > ∅
     """)
     == ["Old: ˈpat.ra.ti", "New: ˈpa.tra.ti", "Other: ˈpa.ra.ti"]
+}
+
+// Repeats a rule that takes a word of one sound along a chain, one link in each pass.
+fn end_of_chain(links: Size) -> Text {
+  symbols = List.filled_by(links + 1, index => "s{index}")
+  sounds = symbols.map(symbol => "sound {symbol}: [{symbol}]\n").join("")
+  file = read_family(
+    "feature link: {symbols.join(" ")}\n{sounds}nucleus: []\nlanguage Old\nword s0: x\n"
+      + "repeat 1: \{{symbols[..links].join(" ")}} > \{{symbols[1..].join(" ")}}"
+  )
+  language = file.family.latest
+  derive(language, language.entries[0], file.inventory).outcome().spell(file.inventory)
+}
+
+test "a repeat may make as many passes as the word has sounds, plus 100" {
+  expect end_of_chain(101) == "s101"
+  expect end_of_chain(102) == "?"
+}
+
+test "a repeat may add as many sounds as the word has, plus 100" {
+  top = "language Old\nword a: x\nrepeat 1: a > "
+  expect outcomes(top + "t ".repeat(102)) == ["Old: {"t".repeat(102)}"]
+  expect outcomes(top + "t ".repeat(103)) == ["Old: ?"]
+}
+
+test "a missing sound stops a repeat, even if only a later pass needs it" {
+  expect outcomes(
+    "language Old\nword abtsa: x\nword abptsa: y\nrepeat 1: C > [voiced] / C[voiced] _"
+  ) == ["Old: ? ?"]
 }
 
 test "a word that stops stays stopped in descendants, and not in sisters" {

@@ -37,6 +37,14 @@ test "a loan can arrive sounding like another word, or come to" {
   expect groups("word pa: A\nchange 1: p > b\nborrow 1 pa: B") == []
 }
 
+test "of two loans in one year, the one written last completes the group" {
+  expect groups("borrow 1 pa: A\nborrow 1 pa: B") == ["A B: loan B"]
+}
+
+test "a loan is like a word that new onsets have divided again" {
+  expect groups("word ˈpatra: A\nonsets 1: C, t r\nborrow 2 ˈpatra: B") == ["A B: loan B"]
+}
+
 test "stress keeps words apart until it's made regular" {
   expect groups("word ˈpata: A\nword paˈta: B") == []
   expect groups("word ˈpata: A\nword paˈta: B\nstress 1: last") == ["A B: 1"]

@@ -40,6 +40,8 @@ test sound_mistake {
   "p: [labial]"    => "`p` is declared twice"
   "ɡ: k[voiced]"   => "`ɡ` has the same features as `g`"
   "x: [-labial]"   => "a sound is declared by the values that it has, and no more"
+  "p-h: [labial]"  => "a symbol can't have - or _ in it, or begin with 0 or '"
+  "p_h: [labial]"  => "a symbol can't have - or _ in it, or begin with 0 or '"
   "0: [labial]"    => "a symbol can't have - or _ in it, or begin with 0 or '"
 }
 

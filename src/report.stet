@@ -5,7 +5,7 @@ import ./homophones { Cause, find_homophones }
 import ./languages { Change, Entry, Language }
 import ./sound_change { Problem }
 import ./sounds { Inventory }
-import ./survey { Survey }
+import ./survey { Column, Survey }
 
 // Has a row for each word and a column for each language.
 pub fn cognate_table(survey: Survey) -> Text {
@@ -101,11 +101,28 @@ table since(cause: Cause) -> Text {
   :change(change) => "since {label(change)}"
 }
 
+spec fn none_stopped(column: Column, entries: [Frozen<Entry>]) -> Bool {
+  every entry in entries { column.outcomes.get(entry.line) is not some(:stopped(_, _)) }
+}
+
 // Returns a message for each way in which a change stopped words, which starts with its line.
 pub fn problem_messages(survey: Survey) -> List<Text> {
+  // There's a message exactly when some word has stopped.
+  claim result.is_empty()
+    == every column in survey.columns { none_stopped(column, column.language.entries) }
+
   var stopped = Map<(Int, Text), Map<Int, Text>>()
-  for column in survey.columns {
-    for entry in column.language.entries {
+  for index, column in survey.columns {
+    spec was_clear = every each in survey.columns[..index] {
+      none_stopped(each, each.language.entries)
+    }
+
+    invariant stopped.is_empty() == was_clear
+
+    for done, entry in column.language.entries {
+      invariant stopped.is_empty()
+        == (was_clear and none_stopped(column, column.language.entries[..done]))
+
       :stopped(change, problem) = column.outcomes[entry.line] else continue
       what = "{label(change)} {explain(problem, survey.inventory)}"
       stopped.get_or_insert((change.line, what), Map()).put(entry.line, "\"{entry.meaning}\"")

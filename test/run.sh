@@ -30,5 +30,10 @@ expect_text err 'turns h into [consonant glottal fricative voiced], which is no 
 expect_exit 2 "$PROGRAM" missing
 expect_text err 'no such file or folder'
 
+if [ -w /dev/full ]; then
+  expect_exit 3 sh -c '"$PROGRAM" "$0" > /dev/full' "$river"
+  expect_text err 'the output is incomplete'
+fi
+
 expect_exit 0 "$PROGRAM" --help
 expect_text out usage
