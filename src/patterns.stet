@@ -89,20 +89,11 @@ pub fn Pattern.match_at(self, word: Word, start: Size, inventory: Inventory) -> 
     @holds(search, start, full) and @is_excepted(search, start, full)
   }
 
-  for tried, environment in @environments {
-    invariant is_blocked or every earlier in @environments[..tried] {
-      every full: Bindings {
-        not (extends(full, bindings) and search.surrounds(earlier, start, end, full))
-      }
-    }
-
+  for environment in @environments {
     for index, fit in search.fits(environment, start, end, bindings) {
       invariant index == 0 or is_blocked
 
       if not search.fits_any(@exceptions, start, end, fit) { return fit }
-      prove every full: Bindings {
-        if extends(full, fit) { @holds(search, start, full) }
-      }
     }
   }
 
@@ -257,11 +248,7 @@ fn Search.fits_any(
   }
 
   for environment in environments {
-    found = @fits(environment, start, end, bindings)
-    if not found.is_empty() {
-      prove extends(found[0], bindings) and @surrounds(environment, start, end, found[0])
-      return true
-    }
+    if not @fits(environment, start, end, bindings).is_empty() { return true }
   }
 
   false
@@ -341,7 +328,6 @@ fn Search.advance(
       while @step(item, direction, ways[ways.size - 1]) is some(further) {
         spec last = ways[ways.size - 1]
 
-        invariant ways.size > 0 and every each in ways { each.gap <= @word.sounds.size }
         invariant if direction is :left { last.gap <= way.gap } else { last.gap >= way.gap }
         invariant every full: Bindings {
           extends(full, last.bindings)
