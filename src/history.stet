@@ -44,6 +44,8 @@ pub fn derive(language: Language, entry: Entry, inventory: Inventory) -> History
     }
   }
 
+  // The outcome is the last of them.
+  claim identical(result.outcome(), result.forms[language.changes.size - result.missed])
   claim if result.outcome() is :spoken(word) {
     word.syllables == language.prosody_after(language.changes.size).divide(word.sounds)
   }

@@ -28,9 +28,16 @@ pub fn find_homophones(column: Column, inventory: Inventory) -> List<Homophones>
     }
   }
 
+  // No group is listed twice.
+  claim every i in 0..result.size {
+    every j in 0..i { result[i].word != result[j].word }
+  }
+
   by_sound = column.language.entries.group_by(entry => column.word_for(entry))
   var groups = List<Homophones>()
   for form, entries in by_sound {
+    invariant every group in groups { not _rest.has(group.word) }
+
     if form is some(word) and entries.size >= 2 {
       prove identical(entries, words_like(column, word))
       groups.push(Homophones {

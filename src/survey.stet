@@ -28,6 +28,9 @@ fn Column.new(language: Language, inventory: Inventory) -> Column {
 
 // Returns none if the word stopped.
 pub fn Column.word_for(self, entry: Entry) -> Word? {
+  claim (result is none) == (@outcomes[entry.line] is :stopped(_, _))
+  claim if result is some(word) { @outcomes[entry.line] is :spoken(last) and last == word }
+
   if @outcomes[entry.line] is :spoken(word) { word } else { none }
 }
 
