@@ -7,6 +7,9 @@
   of its own year, and a branch inherits all that its parent did in the year of the split.
 - **What becomes of a word that needs an undeclared sound?** Leaving the old sound in would be a
   guess too, so the word stops there, in that language and its descendants. Other words go on.
+- **Should stress follow a vowel that a longer target keeps?** Today it keeps its place among the
+  target's nuclei, which can move it off a vowel that survives: `j V > i []` turns ˈja.ta into
+  ˈi.a.ta, where `j > i / _ V` gives iˈa.ta.
 
 ## Rules that must always hold
 1. A borrowed word undergoes only the changes that come after its arrival.
@@ -26,7 +29,9 @@
   had sounds plus 100, or has added more sounds than that.
 - Of two targets that overlap, the left one is changed.
 - If a variable could stand for several things, the first environment that fits decides, and within
-  it the match that takes the fewest sounds next to the target, left side first.
+  it the match that takes the fewest sounds next to the target, term by term, left side first.
+- An exception's variables stand for what they do in the match. If it rules one match out, the next
+  is tried.
 - When a stressed vowel is replaced along with others, the stress keeps its place among the nuclei
   of the result, or takes the last of them.
 - A word that's too short for the stress rule is stressed on the nearest syllable that it has.
@@ -35,5 +40,6 @@
 - A word with no nucleus has no syllables, so none of its sounds is in any position. A word that
   loses every sound is shown as `∅`.
 - Words that were alike from the start, or on arrival, are listed as sounding alike too, and say so.
+  Of two loans in one year, the one that's written later arrives later.
 - `history` finds a word by its meaning in any case, or by any part of it between commas.
 - A letter with an accent is the same however it's encoded.

@@ -118,7 +118,8 @@ Besides your features, brackets can ask for these, or with a minus for their abs
 - its syllable: `open-syllable`, `closed-syllable`, `heavy-syllable`, `first-syllable`, `last-syllable`
 
 Syllables are divided again after each change. Stress stays on its vowel, and if that vowel is lost,
-the language's stress rule places it again.
+the language's stress rule places it again. If a target has several sounds, the stress keeps its
+place among the target's vowels, so put those that don't change in the environment.
 
 If a change needs a combination of features that you haven't declared, the word stops there. It's
 shown as `?` in that language and its descendants, and the rule and the combination are reported.
@@ -126,21 +127,27 @@ The same goes for a `repeat` that doesn't settle.
 
 ## What's proved and what's tested
 
-Proved, for every run that finishes:
-- A loan misses exactly the changes dated up to its arrival. A word starts with the sounds that were
-  read for it, and each change that it doesn't miss acts on it once, in order.
-- A branch starts with exactly its parent's changes and words up to the split. A language holds
-  nothing from outside its own line of descent, and adding to one alters no language before it.
-- An unmarked rule finds its matches only in the word as it was, replaces no sound twice, and skips
-  a match only if it overlaps an earlier one. What counts as a match, and what replaces it, is only
-  tested.
-- No two sounds have the same features. Altering a sound's features gives the sound that has exactly
-  the new ones, and fails only if there's none. A word that has stopped stays stopped. That the
-  failure stops the word and is reported is only tested.
-- Given each word's final form, the groups that sound alike are exactly those of two or more with
-  the same form. Since when they've been alike is only tested.
+The proofs begin once the file has been read, end before anything is printed, and cover every run
+that finishes.
 
-Checked on every run: a `repeat` only gives a form that one more pass leaves alone.
+| Subject | Proved | Only tested |
+|-|-|-|
+| Loans | A loan misses exactly the changes dated up to its arrival. It starts with the sounds that were read for it, divided and stressed by the settings then in force. | |
+| Branches | A branch starts with exactly its parent's changes, settings and words up to the split. A language holds nothing from outside its own line of descent, and adding to one alters no language before it. | Which languages and words `-l`, `--at` and `history` choose. |
+| Settings | A `stress` or `onsets` line leaves the other settings as they were, and a rule leaves them all. Neither line alters a sound. `stress` places every word's stress again, and `onsets` leaves it on its vowel. | |
+| Histories | Each change that a word doesn't miss acts on it once, in order. If the change fails, the word stops there and stays stopped. The form that's kept for the table is the history's last. | Which rows are printed, and what's in them. |
+| Matches | At a match, the target and an environment fit with one value for each variable, and no exception fits with those values. A place that fits is only refused if an exception can fit too. | Which fit wins, if a variable could stand for several things, and that another is tried when an exception rules one out. Which positions a sound is in, such as `coda`, and where `.` fits. |
+| Passes | An unmarked rule makes one pass. A pass finds its matches only in the word as it was, replaces no sound twice, and skips a match only if it overlaps an earlier one. A `repeat` makes one pass after another, and nothing else. | That a `repeat` only gives up at its limit. |
+| Features | No two sounds have the same features. Each sound that a rule puts in has exactly the features that the rule asks for. A pass fails only if a match asks for a combination that no sound has. There's a message exactly when some word has stopped. | What the messages say, that each cause gets one, and the exit code. |
+| Syllables | Every form is divided by the settings of its own time. Each syllable has one nucleus, and inside a word it has the longest onset allowed. It's heavy exactly if it has a coda or a heavy nucleus. | |
+| Stress | A marked stress is kept. Otherwise it falls on the first place named that's heavy, or else on the syllable nearest to the last place named. A vowel that a pass leaves alone keeps its stress. One that's replaced hands it to a vowel of the result, and if there's none, the stress rule places it. | Which vowel gets it, if the result has several. |
+| Sounding alike | The groups are exactly those of two or more words with the same sounds and stress, each listed once. A word that has stopped is in none. | Since when they've been alike. |
 
-Only tested: reading the file, syllables, stress, and all that's printed. The table and the
-histories are also compared with a separate plain model, on generated families.
+Checked on every run: a `repeat` only gives a form that one more pass leaves alone, and no two words
+of a language come from the same line.
+
+Reading the file and all printing are only tested. Besides their examples, the tests compare the
+program with a plain model that shares none of its code (src/model_*.tests). The model draws whole
+families, with every kind of rule and setting, and gives the exact output, messages and exit code.
+It uses eight sounds of one letter each and makes no mistakes outside its rules, so longer symbols,
+accents and the wording of a file's mistakes have only examples.
