@@ -328,6 +328,7 @@ fn Search.advance(
       while @step(item, direction, ways[ways.size - 1]) is some(further) {
         spec last = ways[ways.size - 1]
 
+        // The last way is the furthest out, and there's a way to each gap as far as that.
         invariant if direction is :left { last.gap <= way.gap } else { last.gap >= way.gap }
         invariant every full: Bindings {
           extends(full, last.bindings)
