@@ -78,6 +78,12 @@ test "a marked rule goes on until nothing changes" {
   expect repeated("t > d / d _", "ad{"t".repeat(150)}") == "ˈa{"d".repeat(151)}"
 }
 
+test "a match that changes nothing doesn't hold back one that overlaps it" {
+  expect repeated("V[back] C V > [] [] [back]", "putititi") == "pu.tuˈtu.tu"
+  expect once("C[voiced] [stop] > [] [voiced]", "abdka") == "ˈabd.ga"
+  expect once("C[voiced] C > [] [voiced]", "abdtsa") == "[consonant dental affricate voiced]"
+}
+
 test "a marked rule that cycles or grows is reported" {
   expect repeated(each(`{p t} > {t p}`, "a > a a", "∅ > t / _ #"), "pat") == "never settles"
 }
