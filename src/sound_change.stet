@@ -89,8 +89,15 @@ pub fn Rule.apply(self, word: Word, inventory: Inventory, prosody: Prosody) -> W
     result.syllables == prosody.divide(result.sounds)
   }
 
-  // A marked rule isn't left half done.
+  // A marked rule isn't left half done: there's no place in the word that it would still alter.
   claim if succeeds and @repeats { @pass(result, inventory, prosody) == result }
+  claim if succeeds and @repeats {
+    every start in 0..result.sounds.size + 1 {
+      if @pattern.match_at(result, start, inventory) is some(bindings) {
+        @is_met(result, start, bindings, inventory)
+      }
+    }
+  }
 
   var current = @pass(word, inventory, prosody)
   if not @repeats { return current }
@@ -221,6 +228,20 @@ spec fn Rule.gives(
     sound < inventory.sounds.size
       and @outputs[index].asks_for(inventory.sounds[sound].choices, target, bindings, inventory)
   }
+}
+
+// Whether the match at `start` already has just the sounds that the rule asks for.
+spec fn Rule.is_met(
+  self,
+  word: Word,
+  start: Int,
+  bindings: Bindings,
+  inventory: Inventory,
+) -> Bool {
+  end = start + @pattern.target.size
+  0 <= start
+    and end <= word.sounds.size
+    and @gives(word.sounds[start..end], word.sounds[start..end], bindings, inventory)
 }
 
 fn Output.make(self, target: [SoundId], bindings: Bindings, inventory: Inventory) -> SoundId {
