@@ -27,7 +27,7 @@
 - Only the languages and words that were asked for are run, so only their problems are reported.
 - A `repeat` hasn't settled if it's still changing a word after as many further passes as the word
   had sounds plus 100, or has added more sounds than that.
-- Of two targets that overlap, the left one is changed.
+- Of two targets that overlap, the left one is changed, unless the rule would leave it as it is.
 - If a variable could stand for several things, the first environment that fits decides, and within
   it the match that takes the fewest sounds next to the target, term by term, left side first.
 - An exception's variables stand for what they do in the match. If it rules one match out, the next

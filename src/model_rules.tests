@@ -241,9 +241,12 @@ fn Rule.once(self, word: Spoken, settings: Settings) -> Spoken {
   while at <= phones.size {
     if @match_at(scene, at) is some(bindings) {
       end = at + @target.size
-      output.append(replaced(phones[at..end], @replacement(word.letters[at..end], bindings)))
-      at = end
-      if not @target.is_empty() { continue }
+      letters = @replacement(word.letters[at..end], bindings)
+      if letters != word.letters[at..end].bytes {
+        output.append(replaced(phones[at..end], letters))
+        at = end
+        if not @target.is_empty() { continue }
+      }
     }
 
     if at < phones.size { output.push(phones[at]) }

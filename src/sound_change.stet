@@ -135,6 +135,7 @@ fn Rule.pass(self, word: Word, inventory: Inventory, prosody: Prosody) -> Word {
   }
 
   claim never fails Problem.never_settles
+  claim if succeeds and result.sounds == word.sounds { @find_edits(word, inventory).is_empty() }
 
   // Stress stays on its vowel. Only if that's lost, or there was none, does the language place it.
   claim if succeeds and word.syllables == prosody.divide(word.sounds) {
@@ -151,11 +152,12 @@ fn Rule.pass(self, word: Word, inventory: Inventory, prosody: Prosody) -> Word {
 
   edits = @find_edits(word, inventory)
   if edits.is_empty() { return word }
+  proof edits_never_cancel(word.sounds, edits, @outputs.size - @pattern.target.size)
   Word(splice(word.sounds, edits), stress_after(word, edits, prosody), prosody)
 }
 
 // Looks only at the word as it was before the rule, so no edit can cause or block another. Of two
-// targets that overlap, the left one wins.
+// targets that overlap, the left one wins, unless the rule would leave it as it is.
 fn Rule.find_edits(self, word: Word, inventory: Inventory) -> List<Edit> {
   claim never fails Problem.never_settles
 
@@ -173,11 +175,17 @@ fn Rule.find_edits(self, word: Word, inventory: Inventory) -> List<Edit> {
     }
   }
 
-  // A match is only passed over if it begins inside another.
+  // Each edit alters the word. A match that asks for something new is only passed over if it begins
+  // inside one of them.
+  claim if succeeds {
+    every found in result { found.sounds != word.sounds[found.start..found.end] }
+  }
+
   claim if succeeds {
     every start in 0..word.sounds.size + 1 {
-      if @pattern.match_at(word, start, inventory) is not none {
-        result.any(found => found.start == start or found.start < start < found.end)
+      if @pattern.match_at(word, start, inventory) is some(bindings) {
+        @is_met(word, start, bindings, inventory)
+          or result.any(found => found.start == start or found.start < start < found.end)
       }
     }
   }
@@ -210,7 +218,10 @@ fn Rule.find_edits(self, word: Word, inventory: Inventory) -> List<Edit> {
     bindings = @pattern.match_at(word, start, inventory) else continue
     end = start + @pattern.target.size
     sounds = @outputs.map(output => output.make(word.sounds[start..end], bindings, inventory))
-    edits.push(Edit { start, end, sounds })
+
+    // This step saves the prover a long search.
+    prove if sounds == word.sounds[start..end] { @is_met(word, start, bindings, inventory) }
+    if sounds != word.sounds[start..end] { edits.push(Edit { start, end, sounds }) }
   }
 
   edits
@@ -301,6 +312,24 @@ fn splice(sounds: [SoundId], edits: [Edit]) -> List<SoundId> {
 spec fn are_in_order(edits: [Edit], size: Int) -> Bool {
   every i in 0..edits.size {
     edits[i].end <= size and every j in 0..i { edits[j].end <= edits[i].start }
+  }
+}
+
+// One rule's edits all add as many sounds, so one of them can't undo another.
+proof fn edits_never_cancel(sounds: [SoundId], edits: [Edit], added: Int) {
+  require are_in_order(edits, sounds.size)
+  require every change in edits {
+    change.sounds.size == change.end - change.start + added
+      and change.sounds != sounds[change.start..change.end]
+  }
+
+  claim if added >= 0 { spliced(sounds, edits).size >= sounds.size }
+  claim if added <= 0 { spliced(sounds, edits).size <= sounds.size }
+  claim edits.size == 0 or spliced(sounds, edits) != sounds
+
+  if edits.last() is some(last) {
+    edits_never_cancel(sounds[..last.start], edits[..edits.size - 1], added)
+    prove if added == 0 { spliced(sounds, edits)[last.start..last.end] == last.sounds }
   }
 }
 
