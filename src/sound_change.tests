@@ -104,6 +104,13 @@ test "stress stays on its vowel, unless that's lost" {
   expect once("i > j", "ˈpiatata") == "pjaˈta.ta"
 }
 
+test "stress stays on a vowel that brackets or a list keep, whatever becomes of the others" {
+  expect once("j V > i []", "ˈjata") == "iˈa.ta"
+  expect once("i V C V > j [] [] []", "tiˈata") == "ˈtja.ta"
+  expect once("V C V[stressed] C V > ∅ [] [long] [] []", "paˈtaki") == "ˈptaː.ki"
+  expect once(`j {e o} i > i {i u} j`, "ˈjoita") == "iˈuj.ta"
+}
+
 test "stress stays on its vowel when a sound is inserted next to it" {
   expect once("∅ > j / _ V[stressed]", "ˈatatata") == "ˈja.ta.ta.ta"
   expect once("∅ > i / _ V[stressed]", "ˈatatata") == "iˈa.ta.ta.ta"
