@@ -150,6 +150,15 @@ fn Rule.pass(self, word: Word, inventory: Inventory, prosody: Prosody) -> Word {
     }
   }
 
+  // A vowel that's only altered, by brackets or a list, is still the same vowel.
+  claim if succeeds
+      and word.syllables == prosody.divide(word.sounds)
+      and word.stressed_sound() is some(at)
+      and altered_vowel(at, word.sounds, @find_edits(word, inventory), @outputs, prosody)
+        is some(now) {
+    result.stressed_sound() is some(stressed) and stressed == now
+  }
+
   edits = @find_edits(word, inventory)
   if edits.is_empty() { return word }
   proof edits_never_cancel(word.sounds, edits, @outputs.size - @pattern.target.size)
@@ -352,6 +361,25 @@ spec fn is_heir(now: Int, at: Int, sounds: [SoundId], edits: [Edit]) -> Bool {
   } else {
     now == spliced(sounds[..at], edits[..passed]).size
   }
+}
+
+// Where the sound at `at` is in the edited word, if an output makes a vowel out of it.
+spec fn altered_vowel(
+  at: Int,
+  sounds: [SoundId],
+  edits: [Edit],
+  outputs: [Output],
+  prosody: Prosody,
+) -> Int? {
+  passed = try edits.find_where(change => change.end > at)
+  change = edits[passed]
+  if not (change.start <= at < sounds.size) { return none }
+  index = try outputs.find_where(output => {
+    output.source is :matched(place) | :paired(place, _) and change.start + place == at
+  })
+
+  if not prosody.nuclei.has(try change.sounds.get(index)) { return none }
+  spliced(sounds[..change.start], edits[..passed]).size + index
 }
 
 // What's been made of the start of a word is the start of what's made of all of it.
