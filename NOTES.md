@@ -7,9 +7,10 @@
   of its own year, and a branch inherits all that its parent did in the year of the split.
 - **What becomes of a word that needs an undeclared sound?** Leaving the old sound in would be a
   guess too, so the word stops there, in that language and its descendants. Other words go on.
-- **Should stress follow a vowel that a longer target keeps?** Today it keeps its place among the
-  target's nuclei, which can move it off a vowel that survives: `j V > i []` turns ˈja.ta into
-  ˈi.a.ta, where `j > i / _ V` gives iˈa.ta.
+- **Should stress follow a vowel that a result spells out again, or names by `$1`?** Today it only
+  follows brackets and lists, and otherwise keeps its place among the nuclei. So `j a > i a` turns
+  ˈja.ta into ˈi.a.ta, where `j V > i []` gives iˈa.ta. If it followed the same sound, `e > i e`
+  would change too, from ˈi.e to iˈe.
 
 ## Rules that must always hold
 1. A borrowed word undergoes only the changes that come after its arrival.
@@ -32,8 +33,7 @@
   it the match that takes the fewest sounds next to the target, term by term, left side first.
 - An exception's variables stand for what they do in the match. If it rules one match out, the next
   is tried.
-- When a stressed vowel is replaced along with others, the stress keeps its place among the nuclei
-  of the result, or takes the last of them.
+- If a result has too few nuclei for the stress to keep its place among them, it takes the last.
 - A word that's too short for the stress rule is stressed on the nearest syllable that it has.
 - A loan with no stress mark is stressed by the rule in force when it arrives.
 - A loan never replaces a word with the same meaning. Each has its own row.

@@ -117,9 +117,10 @@ Besides your features, brackets can ask for these, or with a minus for their abs
 - its syllable's stress: `stressed`, `pretonic`, `posttonic`
 - its syllable: `open-syllable`, `closed-syllable`, `heavy-syllable`, `first-syllable`, `last-syllable`
 
-Syllables are divided again after each change. Stress stays on its vowel, and if that vowel is lost,
-the language's stress rule places it again. If a target has several sounds, the stress keeps its
-place among the target's vowels, so put those that don't change in the environment.
+Syllables are divided again after each change. Stress stays on its vowel, even if brackets or a list
+alter it. If the vowel is replaced in any other way, the stress keeps its place among the vowels of
+the result, so write `[]` for one that doesn't change. If the result has no vowel, the language's
+stress rule places it again.
 
 If a change needs a combination of features that you haven't declared, the word stops there. It's
 shown as `?` in that language and its descendants, and the rule and the combination are reported.
@@ -140,7 +141,7 @@ that finishes.
 | Passes | An unmarked rule makes one pass. A pass finds its matches only in the word as it was, replaces no sound twice, and skips a match only if it would change nothing, or overlaps an earlier one that does. A `repeat` makes one pass after another, and nothing else. When it ends, no match is left that it would change. | That a `repeat` only gives up at its limit. |
 | Features | No two sounds have the same features. Each sound that a rule puts in has exactly the features that the rule asks for. A pass fails only if a match asks for a combination that no sound has. There's a message exactly when some word has stopped. | What the messages say, that each cause gets one, and the exit code. |
 | Syllables | Every form is divided by the settings of its own time. Each syllable has one nucleus, and inside a word it has the longest onset allowed. It's heavy exactly if it has a coda or a heavy nucleus. | |
-| Stress | A word starts with the stress that's marked. Without a mark, it falls on the first place named that's heavy, or else on the syllable nearest to the last place named. A vowel that a pass leaves alone keeps its stress. One that's replaced hands it to a vowel of the result, and if there's none, the stress rule places it. | Which vowel gets it, if the result has several. |
+| Stress | A word starts with the stress that's marked. Without a mark, it falls on the first place named that's heavy, or else on the syllable nearest to the last place named. A vowel outside a rule's targets keeps its stress, and so does one that brackets or a list keep as a vowel. Any other hands it to a vowel of the result, and if there's none, the stress rule places it. | Which vowel it's handed to, if the result has several. |
 | Sounding alike | The groups are exactly those of two or more words with the same sounds and stress, each listed once. A word that has stopped is in none. | Since when they've been alike. |
 
 Checked on every run: a `repeat` only gives a form that one more pass leaves alone, and no two words

@@ -243,7 +243,7 @@ fn Rule.once(self, word: Spoken, settings: Settings) -> Spoken {
       end = at + @target.size
       letters = @replacement(word.letters[at..end], bindings)
       if letters != word.letters[at..end].bytes {
-        output.append(replaced(phones[at..end], letters))
+        output.append(@replaced(phones[at..end], letters))
         at = end
         if not @target.is_empty() { continue }
       }
@@ -259,8 +259,19 @@ fn Rule.once(self, word: Spoken, settings: Settings) -> Spoken {
   })
 }
 
-// The stress keeps its place among the vowels, or takes the last of them.
-fn replaced(found: [Phone], letters: [u8]) -> List<Phone> {
+// A vowel that brackets or a list turn into a vowel keeps its stress. Otherwise the stress keeps
+// its place among the vowels, or takes the last of them.
+fn Rule.replaced(self, found: [Phone], letters: [u8]) -> List<Phone> {
+  var carried = List<Phone>()
+  for index, output in @outputs {
+    if output.base is :nothing { continue }
+    letter = letters[carried.size]
+    is_kept = output.base is :opposite | :partners(_) and is_vowel(letter)
+    carried.push(Phone { letter, is_stressed: is_kept and found[index].is_stressed })
+  }
+
+  if carried.any(phone => phone.is_stressed) { return carried }
+
   rank = found.filter(phone => is_vowel(phone.letter)).find_where(phone => phone.is_stressed)
   last = letters.count(is_vowel) - 1
   List.filled_by(letters.size, at => {

@@ -20,6 +20,11 @@ pub fn Output.variables(self) -> List<Variable> {
   all
 }
 
+// Returns whether the output is made from the target's item at `place`.
+fn Output.alters(self, place: Int) -> Bool {
+  @source is :matched(index) | :paired(index, _) and index == place
+}
+
 // The sound that an output starts from, for a match of `target`.
 spec fn Output.base(self, target: [SoundId], bindings: Bindings) -> SoundId? {
   match @source {
@@ -162,7 +167,7 @@ fn Rule.pass(self, word: Word, inventory: Inventory, prosody: Prosody) -> Word {
   edits = @find_edits(word, inventory)
   if edits.is_empty() { return word }
   proof edits_never_cancel(word.sounds, edits, @outputs.size - @pattern.target.size)
-  Word(splice(word.sounds, edits), stress_after(word, edits, prosody), prosody)
+  Word(splice(word.sounds, edits), stress_after(word, edits, @outputs, prosody), prosody)
 }
 
 // Looks only at the word as it was before the rule, so no edit can cause or block another. Of two
@@ -396,10 +401,16 @@ proof fn start_is_kept(sounds: [SoundId], edits: [Edit], cut: Int, passed: Int) 
   }
 }
 
-// Returns where the stressed nucleus is after the edits. If it was the nth nucleus of a target, the
-// stress passes to the nth nucleus of what replaced that, or else to the last one.
-fn stress_after(word: Word, edits: [Edit], prosody: Prosody) -> Size? {
+// Returns where the stressed nucleus is after the edits. It follows an output that makes a nucleus
+// out of it. Otherwise, if it was the nth nucleus of a target, the stress passes to the nth nucleus
+// of what replaced that, or else to the last one.
+fn stress_after(word: Word, edits: [Edit], outputs: [Output], prosody: Prosody) -> Size? {
   proved require are_in_order(edits, word.sounds.size)
+  claim if word.stressed_sound() is some(at)
+      and altered_vowel(at, word.sounds, edits, outputs, prosody) is some(now) {
+    result is some(stressed) and stressed == now
+  }
+
   claim if word.stressed_sound() is some(at) {
     if at < word.sounds.size and prosody.nuclei.has(word.sounds[at]) {
       if keeps_a_vowel(at, edits, prosody) {
@@ -428,6 +439,11 @@ fn stress_after(word: Word, edits: [Edit], prosody: Prosody) -> Size? {
     if stressed < change.start { break }
     if stressed < change.end {
       proof start_is_kept(word.sounds, edits, change.end, index + 1)
+      kept = outputs.find_where(output => output.alters(stressed - change.start))
+      if kept is some(at) and prosody.nuclei.has(change.sounds[at]) {
+        return change.start + shift + at
+      }
+
       rank = word.sounds[change.start..stressed].count(sound => prosody.nuclei.has(sound))
       nuclei = prosody.divide(change.sounds).map(syllable => syllable.nucleus)
       return change.start + shift + (try nuclei.first_items(rank + 1).last())
