@@ -25,6 +25,9 @@ test meaning {
   "[stop"                   => "6: expected a feature or `]`"
   `{p t`                    => "5: expected `}`"
   `{p {t}}`                 => "4: a list can't have braces inside it"
+  `{ptk}`                   => "p t k"
+  `{st sp}`                 => "2: `st` is several sounds, but each member of a list is one"
+  `{e, aːiu}`               => "5: `aːiu` is several sounds, but each member of a list is one"
   "x"                       => "1: `x` isn't a declared sound"
   "V[stressed]"             => "1: a position or a variable can't be used here"
 }
