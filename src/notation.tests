@@ -32,6 +32,23 @@ test meaning {
   "V[stressed]"             => "1: a position or a variable can't be used here"
 }
 
+// No two of these run together into a longer symbol.
+const pieces = ["p", "ts", "aː", "i", "Plain", "P[velar]"]
+
+type Piece = Int where 0 <= it < pieces.size
+type Member = List<Piece> where 1 <= it.size <= 3
+type Members = List<Member> where 2 <= it.size <= 4
+
+test "a list has just the members that were set apart, or is refused" (members: Members) {
+  written = members.map(member => member.map(piece => pieces[piece]).join(""))
+  found = meaning("\{{written.join(each(" ", ",", " , "))}}")
+  if members.find_where(member => member.size > 1) is some(index) {
+    expect found.contains("`{written[index]}` is several sounds")
+  } else {
+    expect found == written.map(member => meaning(member)).join(" ")
+  }
+}
+
 fn sound_mistake(text: Str) -> Text {
   var names = samples.names(), line = scan.new(text)
   names.read_sound(edit line) catch e { return e.message }
