@@ -25,6 +25,8 @@
 - Only the first mistake in a file is reported, by line and column, and nothing else is printed.
 - Brackets that match no declared sound are a mistake in the file. A result that's no declared sound
   is only reported when a word needs it.
+- A list can't hold a cluster, so `{st sp}` is a mistake. With no spaces or commas, as in `{ptk}`,
+  each sound is a member.
 - Only the languages and words that were asked for are run, so only their problems are reported.
 - A `repeat` hasn't settled if it's still changing a word after as many further passes as the word
   had sounds plus 100, or has added more sounds than that.

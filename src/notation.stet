@@ -149,21 +149,43 @@ pub fn Names.read_named(self, edit line: Scanner) -> Class {
   Class { sounds: BitSet.of([sound]), listed: [sound] }
 }
 
+// A list may be run together, as in {ptk}. But one such as {st sp} is meant as a list of clusters.
 fn Names.read_list(self, edit line: Scanner) -> Class {
   var union = Class { sounds: BitSet(), listed: [] }
+  first = token_start(edit line)
   loop {
-    if line.skip_to_token() == '{' { fail line.error("a list can't have braces inside it") }
-    member = @read_sounds(edit line)
-    union.sounds.add_all(member.sounds)
-    if edit union.listed is some(so_far) and member.listed is some(more) {
-      so_far.extend(more)
-    } else {
-      union.listed = none
+    start = token_start(edit line)
+    members = @read_touching(edit line)
+    written = Text(line.text_since(start))
+    is_closed = line.eat_token("}")
+    if not is_closed and line.is_at_end() { fail line.error("expected `}`") }
+    if members.size > 1 and not (start == first and is_closed) {
+      fail line.error_at(start, "`{written}` is several sounds, but each member of a list is one")
     }
 
-    if line.eat_token("}") { return union }
-    if line.is_at_end() { fail line.error("expected `}`") }
+    for member in members { union.include(member) }
+    if is_closed { return union }
     _ = line.eat_token(",")
+  }
+}
+
+// Reads as far as a list's next space or comma, or its end.
+fn Names.read_touching(self, edit line: Scanner) -> List<Class> {
+  var members = List<Class>()
+  while members.is_empty() or line.peek() is not none | some(' ' | ',' | '}') {
+    if line.peek() == '{' { fail line.error("a list can't have braces inside it") }
+    members.push(@read_sounds(edit line))
+  }
+
+  members
+}
+
+fn Class.include(edit self, member: Class) {
+  @sounds.add_all(member.sounds)
+  if edit @listed is some(so_far) and member.listed is some(more) {
+    so_far.extend(more)
+  } else {
+    @listed = none
   }
 }
 
