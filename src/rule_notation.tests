@@ -10,6 +10,9 @@ fn respelled(text: Str) -> Text {
 test respelled {
   "patsa"   => "ˈpa.tsa"
   "pat.sa"  => "ˈpat.sa"
+  "pats"    => "ˈpats"
+  "pat.s"   => "ˈpat.s"
+  "t.sa"    => "ˈt.sa"
   "ˈpatata" => "ˈpa.ta.ta"
   "pa'taːk" => "paˈtaːk"
   "paxa"    => "`x` isn't a declared sound"
