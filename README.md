@@ -89,7 +89,7 @@ Then come the languages, each followed by what happens in it. Years may be negat
 | Statement | Meaning |
 |-|-|
 | `language Old` | The ancestor. |
-| `word paˈta: stone` | One of the ancestor's words. `ˈ` or `'` overrides the stress rule. The longest symbol is read first, so write `t.s` for two sounds if `ts` is one. |
+| `word paˈta: stone` | One of the ancestor's words. `ˈ` or `'` overrides the stress rule. The longest symbol is read first, so write `t.s` for two sounds if `ts` is one. They're printed so too, even inside a syllable. |
 | `language West from Old at 100` | A branch. It inherits what its parent had at the end of that year, and its own dates are later. The parent may go on changing. |
 | `change 200 Name: RULE` | A sound change. The name is optional. Changes are written, and run, in order of date. |
 | `repeat 200 Name: RULE` | A change that reapplies to its own output until nothing changes. |

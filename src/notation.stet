@@ -113,7 +113,7 @@ fn Names.read_new_symbol(self, edit line: Scanner) -> Text {
 
 // Reads the longest declared symbol that comes next.
 pub fn Names.read_symbol(self, edit line: Scanner) -> SoundId {
-  sound = @longest_sound(line.rest) else {
+  sound = @inventory.longest_sound(line.rest) else {
     next = line.peek() else fail line.error("expected a sound")
     if not is_name_char(next) or next is '_' | '-' { fail line.error("expected a sound") }
     fail line.error("`{next}` isn't a declared sound")
@@ -123,22 +123,11 @@ pub fn Names.read_symbol(self, edit line: Scanner) -> SoundId {
   sound
 }
 
-fn Names.longest_sound(self, text: Str) -> SoundId? {
-  var longest: SoundId? = none, size = 0
-  for id, sound in @inventory.sounds {
-    if sound.symbol.size > size and text.starts_with(sound.symbol) {
-      longest = id
-      size = sound.symbol.size
-    }
-  }
-
-  longest
-}
-
 // Reads a sound, the name of a class, or a list in braces.
 pub fn Names.read_named(self, edit line: Scanner) -> Class {
   if line.eat("\{") { return @read_list(edit line) }
-  sound_size = @longest_sound(line.rest).map(id => @inventory.sounds[id].symbol.size) else 0
+  sound_size =
+    @inventory.longest_sound(line.rest).map(id => @inventory.sounds[id].symbol.size) else 0
   longer = @classes.keys().filter(name => name.size > sound_size and line.rest.starts_with(name))
   if longer.max_by(name => name.size) is some(name) {
     _ = line.eat(name)

@@ -80,6 +80,19 @@ pub fn Inventory.alter(self, source: SoundId, values: [Value]) -> SoundId {
   @sounds.find_where(sound => sound.choices == choices) else fail Undeclared { source, choices }
 }
 
+// Returns the sound with the longest symbol that begins the text.
+pub fn Inventory.longest_sound(self, text: Str) -> SoundId? {
+  var longest: SoundId? = none, size = 0
+  for id, sound in @sounds {
+    if sound.symbol.size > size and text.starts_with(sound.symbol) {
+      longest = id
+      size = sound.symbol.size
+    }
+  }
+
+  longest
+}
+
 // Looks up a value by its name, such as labial or voiced.
 pub fn find_value(features: [Feature], name: Str) -> Value? {
   for index, feature in features {

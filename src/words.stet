@@ -69,16 +69,18 @@ pub fn Word.is_in(self, at: Size, position: Position) -> Bool {
   }
 }
 
-// Writes the word as a dictionary would, as in aˈmi.ka.
+// Writes the word as a dictionary would, as in aˈmi.ka. As in a file, a dot also parts symbols that
+// would be read as a longer one.
 pub fn Word.spell(self, inventory: Inventory) -> Text {
   if @sounds.is_empty() { return "∅" }
   var text = ""
-  for at, sound in @sounds {
+  for at, sound in reverse @sounds {
+    symbol = inventory.sounds[sound].symbol
+    text.insert(0, symbol)
+    if inventory.longest_sound(text) != sound { text.insert(symbol.size, ".") }
     if @syllables.find_where(syllable => syllable.start == at) is some(index) {
-      if @stress == index { text.add("ˈ") } else if index > 0 { text.add(".") }
+      if @stress == index { text.insert(0, "ˈ") } else if index > 0 { text.insert(0, ".") }
     }
-
-    text.add(inventory.sounds[sound].symbol)
   }
 
   text
