@@ -134,11 +134,11 @@ that finishes.
 | Subject | Proved | Only tested |
 |-|-|-|
 | Loans | A loan misses exactly the changes dated up to its arrival. It starts with the sounds that were read for it, divided and stressed by the settings then in force. | |
-| Branches | A branch starts with exactly its parent's changes, settings and words up to the split. A language holds nothing from outside its own line of descent, and adding to one alters no language before it. | Which languages and words `-l`, `--at` and `history` choose. |
+| Branches | A branch starts with exactly its parent's changes, settings and words up to the split. A language holds nothing from outside its own line of descent, and adding to one alters no language before it. A branch, change or loan is refused exactly if its name, parent or date doesn't fit the tree. | Which languages and words `-l`, `--at` and `history` choose. |
 | Settings | A `stress` or `onsets` line leaves the other settings as they were, and a rule leaves them all. Neither line alters a sound. `stress` places every word's stress again, and `onsets` leaves it on its vowel. | |
 | Histories | Each change that a word doesn't miss acts on it once, in order. If the change fails, the word stops there and stays stopped. The form that's kept for the table is the history's last. | Which rows are printed, and what's in them. |
 | Matches | At a match, the target and an environment fit with one value for each variable, and no exception fits with those values. A place that fits is only refused if an exception can fit too. | Which fit wins, if a variable could stand for several things, and that another is tried when an exception rules one out. Which positions a sound is in, such as `coda`, and where `.` fits. |
-| Passes | An unmarked rule makes one pass. A pass finds its matches only in the word as it was, replaces no sound twice, and skips a match only if it would change nothing, or overlaps an earlier one that does. A `repeat` makes one pass after another, and nothing else. When it ends, no match is left that it would change. | That a `repeat` only gives up at its limit. |
+| Passes | An unmarked rule makes one pass. A pass finds its matches only in the word as it was, replaces no sound twice, and skips a match only if it would change nothing, or overlaps an earlier one that does. A `repeat` makes one pass after another, and nothing else. When it ends, no match is left that it would change. It only stops a word for a sound that one of its passes needs, or at its limit on passes or growth. | |
 | Features | No two sounds have the same features. Each sound that a rule puts in has exactly the features that the rule asks for. A pass fails only if a match asks for a combination that no sound has. There's a message exactly when some word has stopped. | What the messages say, that each cause gets one, and the exit code. |
 | Syllables | Every form is divided by the settings of its own time. Each syllable has one nucleus, and inside a word it has the longest onset allowed. It's heavy exactly if it has a coda or a heavy nucleus. | |
 | Stress | A word starts with the stress that's marked. Without a mark, it falls on the first place named that's heavy, or else on the syllable nearest to the last place named. A vowel outside a rule's targets keeps its stress, and so does one that brackets or a list keep as a vowel. Any other hands it to a vowel of the result, and if there's none, the stress rule places it. | Which vowel it's handed to, if the result has several. |

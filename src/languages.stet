@@ -82,6 +82,12 @@ spec fn is_in_line(name: Str, own: Stage, ancestors: [Stage]) -> Bool {
   name == own.name or any ancestor in ancestors { name == ancestor.name }
 }
 
+spec fn Language.has_origin_of(self, other: Language) -> Bool {
+  @stage == other.stage
+    and @ancestors == other.ancestors
+    and identical(@first_prosody, other.first_prosody)
+}
+
 pub fn Language.name(self) -> Str { @stage.name }
 
 pub fn Language.exists_in(self, year: Year) -> Bool {
@@ -157,6 +163,13 @@ pub fn Family.branch(edit self, name: Str, parent: Str, year: Year) {
       and identical(@latest.entries, source.entries.filter(entry => not entry.arrives_after(year)))
   }
 
+  // The branch has a name of its own, which is what lines of descent go by, and its own date.
+  claim if succeeds { @latest.stage.name == name and @latest.stage.split == year }
+  claim succeeds
+    == (every language in old @earlier + [old @latest] { language.stage.name != name }
+      and (old self).find(parent) is some(source)
+      and not (source.stage.split is some(split) and year < split))
+
   if @find(name) is not none { fail Refusal.name_taken }
   child = (@find(parent) else fail Refusal.no_such_parent).branch(name, year)
   @earlier.push(replace(edit @latest, child))
@@ -168,6 +181,12 @@ pub fn Family.add_change(edit self, take change: Change) {
   claim if succeeds {
     identical(@latest.changes, old @latest.changes + [Frozen.of(old change)])
   }
+
+  // It's taken exactly if it's after the split and in order of date, and nothing else changes.
+  claim succeeds
+    == (not ((old @latest).stage.split is some(split) and (old change).year <= split)
+      and every had in (old @latest).changes { had.year <= (old change).year })
+  claim @latest.has_origin_of(old @latest) and identical(@latest.entries, old @latest.entries)
 
   @latest.check_exists_before(change.year)
   if @latest.changes.last() is some(last) and change.year < last.year {
@@ -184,7 +203,12 @@ pub fn Family.add_entry(edit self, take entry: Entry) {
     identical(@latest.entries, old @latest.entries + [Frozen.of(old entry)])
   }
 
-  claim identical(@latest.changes, old @latest.changes)
+  // It's only refused if it arrives by the year of the split, and nothing else changes.
+  claim fails
+    == ((old entry).arrival is some(year)
+      and (old @latest).stage.split is some(split)
+      and year <= split)
+  claim @latest.has_origin_of(old @latest) and identical(@latest.changes, old @latest.changes)
 
   if entry.arrival is some(year) { @latest.check_exists_before(year) }
   @latest.entries.push(Frozen.of(entry))

@@ -89,6 +89,24 @@ pub fn Rule.apply(self, word: Word, inventory: Inventory, prosody: Prosody) -> W
     }
   }
 
+  // A marked rule only stops a word for a sound that one of its passes needs, or at a limit.
+  claim if fails Problem.undeclared(missing) {
+    any count in 0..word.sounds.size + spare_passes + 1 {
+      @after_passes(count, word, inventory, prosody) is some(last)
+        and @pass(last, inventory, prosody) fails Problem.undeclared(needed)
+        and needed == missing
+    }
+  }
+
+  claim if fails Problem.never_settles {
+    any count in 1..word.sounds.size + 102 {
+      @after_passes(count, word, inventory, prosody) is some(last)
+        and (last.sounds.size > 2 * word.sounds.size + 100
+          or (count > word.sounds.size + 100
+            and @after_passes(count - 1, word, inventory, prosody) != last))
+    }
+  }
+
   // The syllables never go stale.
   claim if succeeds and word.syllables == prosody.divide(word.sounds) {
     result.syllables == prosody.divide(result.sounds)
@@ -110,6 +128,7 @@ pub fn Rule.apply(self, word: Word, inventory: Inventory, prosody: Prosody) -> W
   allowance = word.sounds.size + spare_passes
   for further in 0..allowance {
     invariant @after_passes(further + 1, word, inventory, prosody) == current
+    invariant further == 0 or @after_passes(further, word, inventory, prosody) != current
 
     if current.sounds.size > word.sounds.size + allowance { break }
     next = @pass(current, inventory, prosody)
