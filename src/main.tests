@@ -154,7 +154,7 @@ test "with no command, all three reports are printed" with scenarios {
   })
 }
 
-test "all that's printed agrees with the model" (seed: u64) with scenarios {
+fn compare_with_model(seed: u64) {
   var rng = random.new(seed)
   family = draw_family(edit rng)
   request = family.draw_request(edit rng)
@@ -163,6 +163,15 @@ test "all that's printed agrees with the model" (seed: u64) with scenarios {
     expect run_command(request.arguments())
       == CommandResult { exit_code: if stderr.is_empty() { 0 } else { 1 }, stdout, stderr }
   })
+}
+
+test "all that's printed agrees with the model" (seed: u64) with scenarios {
+  compare_with_model(seed)
+}
+
+// This seed draws a repeat that grows its words under several starred terms.
+test "the model keeps up with a word that grows" with scenarios {
+  compare_with_model(6659864978608637087)
 }
 
 test "a wrong file or command line prints nothing but the reason" with scenarios {

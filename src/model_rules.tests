@@ -137,7 +137,8 @@ fn Scene.bind(self, item: Item, at: Int, bindings: Bindings) -> Bindings? {
 }
 
 // Returns each way in which the terms fit, going from `gap` by steps of 1 or -1. The ways that take
-// the fewest letters next to the gap come first.
+// the fewest letters next to the gap come first. Equal ways are listed once, since stars on both
+// sides of a long word would multiply them.
 fn Scene.ways(self, terms: [Term], gap: Int, step: Int, bindings: Bindings) -> List<Bindings> {
   term = terms.first() else return [bindings]
   (least, most, item) = match term {
@@ -157,7 +158,10 @@ fn Scene.ways(self, terms: [Term], gap: Int, step: Int, bindings: Bindings) -> L
   var all = List<Bindings>(), so_far = copy bindings
   for taken in 0..=most {
     reached = gap + taken * step
-    if taken >= least { all.append(@ways(terms[1..], reached, step, so_far)) }
+    if taken >= least {
+      for way in @ways(terms[1..], reached, step, so_far) { all.push_unique(way) }
+    }
+
     so_far = @bind(item, min(reached, reached + step), so_far) else break
   }
 
