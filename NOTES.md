@@ -11,6 +11,11 @@
   follows brackets and lists, and otherwise keeps its place among the nuclei. So `j a > i a` turns
   ˈja.ta into ˈi.a.ta, where `j V > i []` gives iˈa.ta. If it followed the same sound, `e > i e`
   would change too, from ˈi.e to iˈe.
+- **Should a narrowed list pair up by what's left of it?** Today it pairs as written, so
+  `{p t k}[-labial] > {b d g}` works, and `> {d g}` is refused. A class that's declared with the same
+  brackets pairs by what's left.
+- **Should brackets inside a result's list alter a sound?** Today they narrow it, so
+  `{a i} > {a[long] e}` is refused, though `a > a[long]` works.
 
 ## Rules that must always hold
 1. A borrowed word undergoes only the changes that come after its arrival.
@@ -37,6 +42,7 @@
   is tried.
 - If a result has too few nuclei for the stress to keep its place among them, it takes the last.
 - A word that's too short for the stress rule is stressed on the nearest syllable that it has.
+- A dated `stress` of `none` takes the stress from every word so far, even one that was marked.
 - A loan with no stress mark is stressed by the rule in force when it arrives.
 - A loan never replaces a word with the same meaning. Each has its own row.
 - A word with no nucleus has no syllables, so none of its sounds is in any position. A word that

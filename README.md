@@ -150,5 +150,6 @@ of a language come from the same line.
 Reading the file and all printing are only tested. Besides their examples, the tests compare the
 program with a plain model that shares none of its code (src/model_*.tests). The model draws whole
 families, with every kind of rule and setting, and gives the exact output, messages and exit code.
-It uses eight sounds of one letter each and makes no mistakes outside its rules, so longer symbols,
-accents and the wording of a file's mistakes have only examples.
+It uses eight sounds of one letter each and makes no mistakes outside its rules. Other tests draw
+lists and printed words with longer symbols. Accents and the wording of a file's mistakes have only
+examples.
