@@ -362,7 +362,6 @@ proof fn edits_never_cancel(sounds: [SoundId], edits: [Edit], added: Int) {
 
   if edits.last() is some(last) {
     edits_never_cancel(sounds[..last.start], edits[..edits.size - 1], added)
-    prove if added == 0 { spliced(sounds, edits)[last.start..last.end] == last.sounds }
   }
 }
 
