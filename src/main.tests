@@ -166,6 +166,7 @@ fn compare_with_model(seed: u64) {
 }
 
 test "all that's printed agrees with the model" (seed: u64) with scenarios {
+  set_time_limit(5m)  // A repeat that never settles is slow if it has two stars side by side.
   compare_with_model(seed)
 }
 
