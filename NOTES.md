@@ -1,21 +1,8 @@
 # Notes
 
 ## Open questions about the spec
-- **May a branch borrow from its sister?** The spec says that sisters never affect each other, so a
-  loan is always spelled out, and can't name another language as its source.
-- **What comes first within one year?** Changes, then loans, then splits. So a loan escapes a change
-  of its own year, and a branch inherits all that its parent did in the year of the split.
-- **What becomes of a word that needs an undeclared sound?** Leaving the old sound in would be a
-  guess too, so the word stops there, in that language and its descendants. Other words go on.
-- **Should stress follow a vowel that a result spells out again, or names by `$1`?** Today it only
-  follows brackets and lists, and otherwise keeps its place among the nuclei. So `j a > i a` turns
-  ˈja.ta into ˈi.a.ta, where `j V > i []` gives iˈa.ta. If it followed the same sound, `e > i e`
-  would change too, from ˈi.e to iˈe.
-- **Should a narrowed list pair up by what's left of it?** Today it pairs as written, so
-  `{p t k}[-labial] > {b d g}` works, and `> {d g}` is refused. A class that's declared with the same
-  brackets pairs by what's left.
-- **Should brackets inside a result's list alter a sound?** Today they narrow it, so
-  `{a i} > {a[long] e}` is refused, though `a > a[long]` works.
+- **Should a coined word have a greatest length?** The ticket gives none, so there's none. A chain
+  in which each word is the one before it twice over runs out of memory after some thirty lines.
 
 ## Rules that must always hold
 1. A borrowed word undergoes only the changes that come after its arrival.
@@ -24,7 +11,12 @@
 4. A feature combination that matches no declared sound is reported, and never guessed.
 5. A word's history is the whole truth: the changes run in the order I wrote, none is skipped, and
    the steps lead to the form in the table.
-6. Words are listed as sounding alike exactly when they have the same sounds and stress.
+6. Words are listed as sounding alike exactly when they have the same sounds and stress. A word
+   that's lost has neither.
+7. A coined word starts with exactly the sounds that its parts had in that language in that year,
+   and undergoes only later changes.
+8. Coining, shifting or losing a word never alters the sounds of a word that's already there, even
+   of its parts, and alters nothing in a sister, a parent or an earlier year.
 
 ## Other rules that a user would notice
 - Only the first mistake in a file is reported, by line and column, and nothing else is printed.
@@ -32,7 +24,15 @@
   is only reported when a word needs it.
 - A list can't hold a cluster, so `{st sp}` is a mistake. With no spaces or commas, as in `{ptk}`,
   each sound is a member.
-- Only the languages and words that were asked for are run, so only their problems are reported.
+- A narrowed list pairs up as it's written, so `{p t k}[-labial] > {b d g}` works, and `> {d g}` is
+  refused. A class that's declared with the same brackets pairs by what's left.
+- Brackets inside a result's list narrow it, so `{a i} > {a[long] e}` is refused.
+- Within a year, changes come first. Then come loans, coinages, shifts and losses, in the order
+  written, and then splits.
+- A loan is always spelled out, and can't name another language as its source.
+- Only the problems of the languages and words that were asked for are reported. A coined word has
+  the problems of all its parts that had stopped by then, and none that they meet later.
+- A message about stopped words calls each by its first meaning.
 - A `repeat` hasn't settled if it's still changing a word after as many further passes as the word
   had sounds plus 100, or has added more sounds than that.
 - Of two targets that overlap, the left one is changed, unless the rule would leave it as it is.
@@ -40,6 +40,8 @@
   it the match that takes the fewest sounds next to the target, term by term, left side first.
 - An exception's variables stand for what they do in the match. If it rules one match out, the next
   is tried.
+- Stress doesn't follow a vowel that a result spells out again or names by `$1`. So `j a > i a`
+  turns ˈja.ta into ˈi.a.ta, where `j V > i []` gives iˈa.ta.
 - If a result has too few nuclei for the stress to keep its place among them, it takes the last.
 - A word that's too short for the stress rule is stressed on the nearest syllable that it has.
 - A dated `stress` of `none` takes the stress from every word so far, even one that was marked.
@@ -48,6 +50,12 @@
 - A word with no nucleus has no syllables, so none of its sounds is in any position. A word that
   loses every sound is shown as `∅`.
 - Words that were alike from the start, or on arrival, are listed as sounding alike too, and say so.
-  Of two loans in one year, the one that's written later arrives later.
-- `history` finds a word by its meaning in any case, or by any part of it between commas.
+  The word that arrived last is called by what it means at the time shown.
+- `history` finds a word by a meaning in any case, or by any part of one between commas. What a word
+  meant in a language's ancestors, up to the split, counts too. So does a word that's been lost.
+- A quoted name ends at the next `"`, so it can't have one inside it.
+- If a marked part's word has no stress, the stress rule places the new word's. A mark in a part
+  that's spelled out needs a nucleus after it in that same part.
+- A table's cell adds a meaning that differs from the first in any way, even just in case. It does
+  so after a `?` too.
 - A letter with an accent is the same however it's encoded.
