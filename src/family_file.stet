@@ -2,7 +2,8 @@
 import bitset { BitSet }
 import scan { ParseError, Scanner }
 import unicode
-import ./languages { Action, Change, Entry, Family, Refusal, Year }
+import ./languages { Action, Change, Entry, Family, Fate, Language, Refusal, Year }
+import ./lexicon { Lexicon }
 import ./notation { Names, read_name, token_start }
 import ./rule_notation { read_rule, read_spelling }
 import ./sounds { Inventory }
@@ -30,12 +31,13 @@ pub fn read_family(text: Str) -> FamilyFile {
   FamilyFile { inventory: reader.names.inventory, family }
 }
 
-// `prosody` is the one that the family starts with.
+// `prosody` is the one that the family starts with, and `lexicon` is of its latest language.
 type Reader {
   names: Names = Names {},
   prosody: Prosody = Prosody { nuclei: BitSet(), onsets: [] },
   seen: Set<Keyword> = Set(),
   family: Family? = none,
+  lexicon: Lexicon = Lexicon(),
 }
 
 type Keyword =
@@ -49,6 +51,7 @@ type Keyword =
   | language
   | word
   | borrow
+  | shift
   | change
   | repeat
 
@@ -65,7 +68,14 @@ fn Reader.read_statement(edit self, edit line: Scanner, number: Int) {
   }
 
   if edit @family is some(family) {
-    read_event(@names, edit family, keyword, edit line, number) catch Refusal(refusal) {
+    read_event(
+      @names,
+      edit family,
+      edit @lexicon,
+      keyword,
+      edit line,
+      number,
+    ) catch Refusal(refusal) {
       fail line.error_at(start, explain(refusal))
     }
   } else {
@@ -76,10 +86,11 @@ fn Reader.read_statement(edit self, edit line: Scanner, number: Int) {
 }
 
 table explain(refusal: Refusal) -> Text {
-  :name_taken           => "there's already a language with this name"
-  :no_such_parent       => "the parent has to be a language above this line"
-  :too_early(split)     => "this date is too early, as the language only splits off at the end of {split}"
-  :out_of_order(latest) => "changes go in order of date, and the one before this is in {latest}"
+  :name_taken                => "there's already a language with this name"
+  :no_such_parent            => "the parent has to be a language above this line"
+  :too_early(split)          => "this date is too early, as the language only splits off at the end of {split}"
+  :out_of_order(latest)      => "changes go in order of date, and the one before this is in {latest}"
+  :word_out_of_order(latest) => "shifts go in order of date, and the one before this is in {latest}"
 }
 
 // Reads a statement above the first language, or that language's own.
@@ -99,7 +110,7 @@ fn Reader.read_declaration(edit self, keyword: Keyword, edit line: Scanner) {
       if not @seen.has(:onsets) { @prosody.onsets = [[@names.every_sound()]] }
       @family = Family(read_name(edit line, "the language's name"), @prosody)
     }
-    :word | :borrow | :change | :repeat =>
+    :word | :borrow | :shift | :change | :repeat =>
       fail line.error_at(0, "this has to be below a `language`")
   }
 }
@@ -152,6 +163,7 @@ fn read_stress(edit line: Scanner) -> StressRule {
 fn read_event(
   names: Names,
   edit family: Family,
+  edit lexicon: Lexicon,
   keyword: Keyword,
   edit line: Scanner,
   number: Int,
@@ -163,6 +175,7 @@ fn read_event(
       parent = read_name(edit line, "the parent's name")
       expect_word(edit line, "at")
       family.branch(name, parent, read_year(edit line))
+      lexicon = Lexicon()
     }
     :word => {
       if not family.earlier.is_empty() {
@@ -172,6 +185,13 @@ fn read_event(
       family.add_entry(read_entry(names, family, none, edit line, number))
     }
     :borrow => family.add_entry(read_entry(names, family, read_year(edit line), edit line, number))
+    :shift => {
+      year = read_word_year(family, edit line)
+      entry = read_quoted(family.latest, edit lexicon, year, edit line)
+      meaning = read_meaning(edit line)
+      lexicon.add(entry, meaning)
+      family.add_fate(entry, Fate { home: family.latest.name(), year, meaning })
+    }
     :change | :repeat | :stress | :onsets => {
       family.add_change(read_change(names, family, keyword, edit line, number))
     }
@@ -190,10 +210,54 @@ fn read_entry(
   number: Int,
 ) -> Entry {
   spelling = read_spelling(names, family.latest.prosody_after(0), edit line)
+  meaning = read_meaning(edit line)
+  Entry { line: number, meaning, spelling, home: family.latest.name(), arrival }
+}
+
+// Reads `: father`.
+fn read_meaning(edit line: Scanner) -> Text {
   line.expect_token(":")
   meaning = line.eat_chars_while(_ => true).trim()
   if meaning.is_empty() { fail line.error("expected the word's meaning") }
-  Entry { line: number, meaning, spelling, home: family.latest.name(), arrival }
+  meaning
+}
+
+// The date is checked first, since a name is looked up by what words mean after the lines above.
+fn read_word_year(family: Family, edit line: Scanner) -> Year {
+  year = read_year(edit line)
+  family.check_word_year(year)
+  year
+}
+
+// Reads `"father"`, and returns the one word that means that in a year.
+fn read_quoted(
+  language: Language,
+  edit lexicon: Lexicon,
+  year: Year,
+  edit line: Scanner,
+) -> Frozen<Entry> {
+  start = token_start(edit line)
+  if not line.eat("\"") {
+    fail line.error("expected a word's meaning in quotes, as in \"sun\"")
+  }
+
+  name = Text(line.eat_until('"'))
+  if not line.eat("\"") { fail line.error("expected `\"`") }
+
+  found = lexicon.find(language, name, year)
+  if found.is_empty() {
+    fail line.error_at(start, "no word above this line means \"{name}\" in {year}")
+  }
+
+  if found.size > 1 {
+    lines = found.map(entry => entry.line).sorted()
+    fail line.error_at(
+      start,
+      "several words mean \"{name}\" in {year}, such as those of lines {lines[0]} and {lines[1]}",
+    )
+  }
+
+  found[0]
 }
 
 // Reads `400 Lenition: p > b`. Without a name, a change goes by what's after the colon.

@@ -81,3 +81,54 @@ test "a mistake in a branch is reported" {
   expect mistake_in_branch("stress 400: third").starts_with("expected first, second")
   expect mistake_in_branch("stress 400: last if heavy") == "expected `else`"
 }
+
+test "a mistake in a shift is reported" {
+  expect mistake_in_branch(`shift 100 "x": y`).starts_with("this date is too early")
+  expect mistake_in_branch("shift 400 x: y").starts_with("expected a word's meaning in quotes")
+  expect mistake_in_branch(`shift 400 "x: y`) == "expected `\"`"
+  expect mistake_in_branch("borrow 400 pa: x\nshift 400 \"x\":") == "expected the word's meaning"
+  expect mistake_in_branch("borrow 101 pa: x\nshift 200 \"x\": y\nshift 199 \"x\": z")
+    .ends_with("in order of date, and the one before this is in 200")
+}
+
+// Returns what's wrong with some lines below the word "stone, rock", which is on line 5.
+fn mistake_below_stone(lines: Str) -> Text {
+  mistake("feature v\nsound a: [v]\nnucleus: a\nlanguage Old\nword a: stone, rock\n{lines}")
+}
+
+test "a name finds a word by what it means then" {
+  expect mistake_below_stone("shift 1 \"{each("ROCK", " stone", "stone, rock")}\": seed") == ""
+  expect mistake_below_stone("""
+    shift 1 "stone": a + b: c
+    shift 1 "a + b: c": stone
+    shift 2 "stone": stone, stone
+    shift 3 "stone": seed
+    """)
+    == ""
+  expect mistake_below_stone("""
+    shift 1 "stone": seed
+    shift 1 "rock": pip
+    """)
+    == `7:9: no word above this line means "rock" in 1`
+}
+
+test "a name only finds a word that's written above it, and has arrived" {
+  expect mistake_below_stone("shift 5 \"rock\": x\n{each("word", "borrow 1")} a: rock") == ""
+  expect mistake_below_stone("borrow 6 a: rock\nshift 5 \"rock\": x\nshift 6 \"rock\": y") == ""
+  expect mistake_below_stone("borrow 5 a: rock\nshift 5 \"rock\": x")
+    == `7:9: several words mean "rock" in 5, such as those of lines 5 and 6`
+  expect mistake_below_stone("shift 5 \"tent\": x\nborrow 1 a: tent").starts_with("6:9: no word")
+}
+
+test "a branch's names go by what it inherited, and its dates start afresh" {
+  above = """
+    shift 10 "stone": seed
+    shift 30 "seed": child
+    language West from Old at 10
+    shift 20 "seed": pip
+    language East from Old at 10
+    """
+  expect mistake_below_stone("{above}\nshift 11 \"seed\": x") == ""
+  expect mistake_below_stone("{above}\nshift 40 \"{each("stone", "child", "pip")}\": x")
+    .starts_with("11:10: no word")
+}

@@ -1,7 +1,7 @@
 // The family tree. A language holds its own copy of all that it inherited, so running it never
 // involves another language.
 //
-// Within one year, changes come first, then loans, and then splits.
+// Within one year, changes come first, then all that happens to single words, and then splits.
 import unicode
 import ./rule_notation { Spelling }
 import ./sound_change { Rule }
@@ -10,10 +10,10 @@ import ./syllables { Prosody }
 pub type Year = Int
 
 // A word of the vocabulary, as it entered the language named `home`. Only a loan has an `arrival`.
-// Its line in the file tells it apart from others with the same meaning.
+// `meaning` is its first. Its line in the file tells it apart from others with the same meaning.
 pub data Entry { line: Int, meaning: Text, spelling: Spelling, home: Text, arrival: Year? }
 
-fn Entry.arrives_after(self, year: Year) -> Bool {
+pub fn Entry.arrives_after(self, year: Year) -> Bool {
   // A word that's inherited, or borrowed by the end of the year, is there for a branch to take.
   claim (not result) == (@arrival is none or (@arrival is some(arrival) and arrival <= year))
 
@@ -21,11 +21,19 @@ fn Entry.arrives_after(self, year: Year) -> Bool {
 }
 
 // A meaning such as "father, parent" answers to either of its parts, as well as to the whole.
-pub fn Entry.means(self, asked: Str) -> Bool {
-  key = unicode.name_key(asked)
-  unicode.name_key(@meaning) == key
-    or @meaning.split(',').any(part => unicode.name_key(part.trim()) == key)
+pub fn keys_of(meaning: Str) -> List<Text> {
+  var keys: List<Text> = [unicode.name_key(meaning)]
+  if meaning.has(',') {
+    for part in meaning.split(',') { keys.push(unicode.name_key(part.trim())) }
+  }
+
+  keys
 }
+
+pub fn answers_to(meaning: Str, name: Str) -> Bool { keys_of(meaning).has(unicode.name_key(name)) }
+
+// What befalls one word in the language named `home`, and leaves its sounds alone.
+pub data Fate { home: Text, year: Year, meaning: Text }
 
 pub type Action = rule(Rule) | new_stress | new_onsets
 
@@ -51,14 +59,21 @@ pub spec fn Change.keeps_the_rest_of(self, before: Prosody) -> Bool {
 pub data Stage { name: Text, split: Year? }
 
 // Why something can't be added to the tree.
-pub type Refusal = name_taken | no_such_parent | too_early(split: Year) | out_of_order(latest: Year)
+pub type Refusal =
+  | name_taken
+  | no_such_parent
+  | too_early(split: Year)
+  | out_of_order(latest: Year)
+  | word_out_of_order(latest: Year)
 
+// `fates` is keyed by each word's line, and has them in order of date.
 pub type Language {
   pub readonly stage: Stage,
   pub readonly ancestors: List<Stage>,
   first_prosody: Prosody,
   pub readonly changes: List<Frozen<Change>>,
   pub readonly entries: List<Frozen<Entry>>,
+  fates: Map<Int, List<Frozen<Fate>>>,
 }
   claim every i in 0..@changes.size {
     every j in 0..i { @changes[j].year <= @changes[i].year }
@@ -108,10 +123,26 @@ pub fn Language.prosody_after(self, count: Size) -> read Prosody {
   if count == 0 { @first_prosody } else { @changes[count - 1].prosody }
 }
 
+pub fn Language.fates_of(self, entry: Entry) -> [Frozen<Fate>] {
+  if @fates.get(entry.line) is some(fates) { fates } else { [] }
+}
+
+// Returns what a word means in the end.
+pub fn Language.meaning_of(self, entry: Entry) -> Str {
+  if @fates_of(entry).last() is some(fate) { fate.meaning } else { entry.meaning }
+}
+
+pub fn Language.has_meant(self, entry: Entry, name: Str) -> Bool {
+  answers_to(entry.meaning, name) or @fates_of(entry).any(fate => answers_to(fate.meaning, name))
+}
+
 // Returns the language as it was at the end of a year.
 pub fn Language.as_of(self, year: Year) -> Language {
+  var fates = Map<Int, List<Frozen<Fate>>>()
+  for line, all in @fates { fates[line] = all.filter(fate => fate.year <= year) }
   Language {
     ..self,
+    fates,
     changes: @changes.filter(change => change.year <= year),
     entries: @entries.filter(entry => not entry.arrives_after(year)),
   }
@@ -130,8 +161,13 @@ fn Language.check_exists_before(self, year: Year) {
   if @stage.split is some(split) and year <= split { fail Refusal.too_early(split) }
 }
 
-// Languages are written one after another, and only the latest can be added to.
-pub type Family { pub readonly earlier: List<Language>, pub readonly latest: Language }
+// Languages are written one after another, and only the latest can be added to. `word_year` is the
+// date of the last shift that's written in it.
+pub type Family {
+  pub readonly earlier: List<Language>,
+  pub readonly latest: Language,
+  word_year: Year?,
+}
   // Once the next language has begun, nothing alters the ones before it.
   claim every method {
     @earlier.size >= (old @earlier).size
@@ -140,8 +176,8 @@ pub type Family { pub readonly earlier: List<Language>, pub readonly latest: Lan
 
 pub fn Family.new(ancestor: Str, take first_prosody: Prosody) -> Family {
   stage = Stage { name: ancestor, split: none }
-  latest = Language { stage, ancestors: [], first_prosody, changes: [], entries: [] }
-  Family { earlier: [], latest }
+  latest = Language { stage, ancestors: [], first_prosody, changes: [], entries: [], fates: Map() }
+  Family { earlier: [], latest, word_year: none }
 }
 
 // Every parent comes before its children.
@@ -173,6 +209,7 @@ pub fn Family.branch(edit self, name: Str, parent: Str, year: Year) {
   if @find(name) is not none { fail Refusal.name_taken }
   child = (@find(parent) else fail Refusal.no_such_parent).branch(name, year)
   @earlier.push(replace(edit @latest, child))
+  @word_year = none
 }
 
 pub fn Family.add_change(edit self, take change: Change) {
@@ -212,4 +249,18 @@ pub fn Family.add_entry(edit self, take entry: Entry) {
 
   if entry.arrival is some(year) { @latest.check_exists_before(year) }
   @latest.entries.push(Frozen.of(entry))
+}
+
+// Fails unless the next shift may have this date.
+pub fn Family.check_word_year(self, year: Year) {
+  @latest.check_exists_before(year)
+  if @word_year is some(latest) and year < latest { fail Refusal.word_out_of_order(latest) }
+}
+
+pub fn Family.add_fate(edit self, entry: Entry, take fate: Fate) {
+  require fate.home == @latest.name()
+
+  @check_word_year(fate.year)
+  @word_year = fate.year
+  @latest.fates.get_or_insert(entry.line, []).push(Frozen.of(fate))
 }

@@ -61,8 +61,6 @@ test "a branch needs a new name and a known parent" {
 }
 
 test "a word is found by any part of its meaning, in any case" {
-  spelling = Spelling { sounds: [], stressed: none }
-  entry = Entry { line: 0, meaning: "Father, parent", spelling, home: "Old", arrival: none }
-  expect entry.means(each("father", "PARENT", "father, parent"))
-  expect not entry.means(each("fat", ""))
+  expect answers_to("Father, parent", each("father", "PARENT", "father, parent"))
+  expect not answers_to("Father, parent", each("fat", ""))
 }

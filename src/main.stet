@@ -43,16 +43,18 @@ fn choose_languages(family: Family, options: Options) -> List<Language> {
   chosen.filter(language => language.exists_in(year)).map(language => language.as_of(year))
 }
 
-fn keep_words(edit languages: List<Language>, meanings: [Text]) {
-  for edit language in languages {
-    language.retain_entries(entry => meanings.any(meaning => entry.means(meaning)))
+// Returns the line of each word that has had one of the meanings, in any of the languages.
+fn choose_words(languages: [Language], meanings: [Text]) -> Set<Int> {
+  var lines = Set<Int>()
+  for meaning in meanings {
+    found = languages.flat_map(
+      language => language.entries.filter(entry => language.has_meant(entry, meaning))
+    )
+    if found.is_empty() { fail Refused { message: "no word means \"{meaning}\"" } }
+    for entry in found { lines.add(entry.line) }
   }
 
-  for meaning in meanings {
-    if not languages.any(language => language.entries.any(entry => entry.means(meaning))) {
-      fail Refused { message: "no word means \"{meaning}\"" }
-    }
-  }
+  lines
 }
 
 fn load_survey(options: Options) -> Survey {
@@ -63,7 +65,8 @@ fn load_survey(options: Options) -> Survey {
 
   var languages = choose_languages(file.family, options)
   if options.view is some(:history(meanings)) and not meanings.is_empty() {
-    keep_words(edit languages, meanings)
+    lines = choose_words(languages, meanings)
+    for edit language in languages { language.retain_entries(entry => lines.has(entry.line)) }
   }
 
   Survey(file.inventory, languages)

@@ -2,7 +2,7 @@
 import unicode
 import ./history { Form, derive }
 import ./homophones { Cause, find_homophones }
-import ./languages { Change, Entry, Language }
+import ./languages { Change, Entry, Fate, Language, Year }
 import ./sound_change { Problem }
 import ./sounds { Inventory }
 import ./survey { Column, Survey }
@@ -12,11 +12,7 @@ pub fn cognate_table(survey: Survey) -> Text {
   var rows: List<List<Text>> = [["meaning"] + survey.columns.map(column => column.language.name())]
   for entry in survey.entries {
     var row: List<Text> = [entry.meaning]
-    for column in survey.columns {
-      outcome = column.outcomes.get(entry.line)
-      row.push(if outcome is some(form) { form.spell(survey.inventory) } else { "-" })
-    }
-
+    for column in survey.columns { row.push(cell(column, entry, survey.inventory)) }
     if entry.arrival is some(year) { row.push("borrowed by {entry.home} in {year}") }
     rows.push(row)
   }
@@ -24,7 +20,17 @@ pub fn cognate_table(survey: Survey) -> Text {
   unicode.format_table(rows, [])
 }
 
-// Lists the changes that altered a word, under the language in which each took place.
+fn cell(column: Column, entry: Entry, inventory: Inventory) -> Text {
+  form = column.outcomes.get(entry.line) else return "-"
+  meaning = column.language.meaning_of(entry)
+  if meaning == entry.meaning {
+    form.spell(inventory)
+  } else {
+    "{form.spell(inventory)} \"{meaning}\""
+  }
+}
+
+// Lists all that altered a word, under the language in which each took place.
 pub fn word_history(survey: Survey, entry: Entry) -> Text {
   var rows = List<List<Text>>()
   for column in survey.columns {
@@ -52,35 +58,49 @@ fn history_rows(survey: Survey, language: Language, entry: Entry) -> List<List<T
     }
 
     first = history.forms[done].spell(survey.inventory)
-    var own: List<List<Text>> = [[stage.name, year.map(it => "{it}") else "", first, source]]
+    var steps = List<Step>()
     while changes.get(done) is some(change) and change.home == stage.name {
       done += 1
       if history.forms[done] != history.forms[done - 1] {
-        own.push(step_row(change, history.forms[done], survey.inventory))
+        steps.push(change_step(change, history.forms[done], survey.inventory))
       }
     }
 
-    if stage.name == language.name() or not survey.shows(stage.name) { rows.append(own) }
+    for fate in language.fates_of(entry).filter(fate => fate.home == stage.name) {
+      form = history.after(language.changes_until(fate.year)) else panic("the word was there")
+      steps.push(fate_step(fate, form, survey.inventory))
+    }
+
+    if stage.name != language.name() and survey.shows(stage.name) { continue }
+    rows.push([stage.name, year.map(it => "{it}") else "", first, source])
+    steps.sort_by(step => step.year)  // This leaves a year's changes first.
+    for step in take steps { rows.push(["", "{step.year}", step.form, step.cause]) }
   }
 
   rows
 }
 
-fn step_row(change: Change, form: Form, inventory: Inventory) -> List<Text> {
+data Step { year: Year, form: Text, cause: Text }
+
+fn change_step(change: Change, form: Form, inventory: Inventory) -> Step {
   cause = match form {
     :spoken(_) => change.name
     :stopped(_, problem) => "{change.name} {explain(problem, inventory)}"
   }
 
-  ["", "{change.year}", form.spell(inventory), cause]
+  Step { year: change.year, form: form.spell(inventory), cause }
+}
+
+fn fate_step(fate: Fate, form: Form, inventory: Inventory) -> Step {
+  Step { year: fate.year, form: form.spell(inventory), cause: "now means \"{fate.meaning}\"" }
 }
 
 pub fn homophone_lists(survey: Survey) -> Text {
   var text = ""
   for column in survey.columns {
     rows: List<List<Text>> = find_homophones(column, survey.inventory).map(group => {
-      meanings = group.entries.map(entry => entry.meaning).join(" = ")
-      ["", group.word.spell(survey.inventory), "{meanings}, {since(group.cause)}"]
+      meanings = group.entries.map(entry => column.language.meaning_of(entry)).join(" = ")
+      ["", group.word.spell(survey.inventory), "{meanings}, {since(group.cause, column.language)}"]
     })
 
     listing = if rows.is_empty() {
@@ -95,10 +115,12 @@ pub fn homophone_lists(survey: Survey) -> Text {
   text
 }
 
-table since(cause: Cause) -> Text {
-  :always_alike   => "from the start"
-  :loan(entry)    => "since \"{entry.meaning}\" was borrowed"
-  :change(change) => "since {label(change)}"
+fn since(cause: Cause, language: Language) -> Text {
+  match cause {
+    :always_alike => "from the start"
+    :loan(entry) => "since \"{language.meaning_of(entry)}\" was borrowed"
+    :change(change) => "since {label(change)}"
+  }
 }
 
 spec fn none_stopped(column: Column, entries: [Frozen<Entry>]) -> Bool {
