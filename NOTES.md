@@ -53,6 +53,8 @@
   The word that arrived last is called by what it means at the time shown.
 - `history` finds a word by a meaning in any case, or by any part of one between commas. What a word
   meant in a language's ancestors, up to the split, counts too. So does a word that's been lost.
+- If the language that lost a word isn't shown, each later branch that is shown lists the word's
+  history in its ancestors, up to the loss.
 - A quoted name ends at the next `"`, so it can't have one inside it.
 - If a marked part's word has no stress, the stress rule places the new word's. A mark in a part
   that's spelled out needs a nucleus after it in that same part.

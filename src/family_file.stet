@@ -52,6 +52,7 @@ type Keyword =
   | word
   | borrow
   | shift
+  | lose
   | change
   | repeat
 
@@ -90,7 +91,7 @@ table explain(refusal: Refusal) -> Text {
   :no_such_parent            => "the parent has to be a language above this line"
   :too_early(split)          => "this date is too early, as the language only splits off at the end of {split}"
   :out_of_order(latest)      => "changes go in order of date, and the one before this is in {latest}"
-  :word_out_of_order(latest) => "shifts go in order of date, and the one before this is in {latest}"
+  :word_out_of_order(latest) => "shifts and losses go in order of date, and the one before this is in {latest}"
 }
 
 // Reads a statement above the first language, or that language's own.
@@ -110,7 +111,7 @@ fn Reader.read_declaration(edit self, keyword: Keyword, edit line: Scanner) {
       if not @seen.has(:onsets) { @prosody.onsets = [[@names.every_sound()]] }
       @family = Family(read_name(edit line, "the language's name"), @prosody)
     }
-    :word | :borrow | :shift | :change | :repeat =>
+    :word | :borrow | :shift | :lose | :change | :repeat =>
       fail line.error_at(0, "this has to be below a `language`")
   }
 }
@@ -190,7 +191,12 @@ fn read_event(
       entry = read_quoted(family.latest, edit lexicon, year, edit line)
       meaning = read_meaning(edit line)
       lexicon.add(entry, meaning)
-      family.add_fate(entry, Fate { home: family.latest.name(), year, meaning })
+      family.add_fate(entry, Fate { home: family.latest.name(), year, kind: :shift(meaning) })
+    }
+    :lose => {
+      year = read_word_year(family, edit line)
+      entry = read_quoted(family.latest, edit lexicon, year, edit line)
+      family.add_fate(entry, Fate { home: family.latest.name(), year, kind: :loss })
     }
     :change | :repeat | :stress | :onsets => {
       family.add_change(read_change(names, family, keyword, edit line, number))

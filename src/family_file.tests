@@ -132,3 +132,17 @@ test "a branch's names go by what it inherited, and its dates start afresh" {
   expect mistake_below_stone("{above}\nshift 40 \"{each("stone", "child", "pip")}\": x")
     .starts_with("11:10: no word")
 }
+
+test "a name doesn't find a word that's lost" {
+  expect mistake_below_stone("lose 1 \"rock\"\nlose 1 \"stone\"").starts_with("7:8: no word")
+  expect mistake_below_stone("lose 1 \"rock\"\nborrow 1 a: rock\nlose 1 \"rock\"") == ""
+  expect mistake_below_stone("lose 2 \"rock\"\nlanguage New from Old at 1\nlose 2 \"rock\"") == ""
+  expect mistake_below_stone("lose 1 \"rock\"\nlanguage New from Old at 1\nlose 2 \"rock\"")
+    .starts_with("8:8: no word")
+}
+
+test "a mistake in a loss is reported" {
+  expect mistake_in_branch(`lose 100 "x"`).starts_with("this date is too early")
+  expect mistake_below_stone(`lose 1 "rock": seed`).starts_with("6:14: ")
+  expect mistake_below_stone("shift 2 \"rock\": seed\nlose 1 \"rock\"").ends_with("this is in 2")
+}

@@ -8,22 +8,31 @@ import ./words { Word }
 pub type Form = spoken(Word) | stopped(Frozen<Change>, Problem)
 
 // The first `missed` of the language's changes were over before the word arrived. `forms` has the
-// word as it arrived, and then as it was after each of the other changes.
+// word as it arrived, and then as it was after each of the other changes that it lived to see.
 pub data History { missed: Size, forms: List<Frozen<Form>> }
 
 pub fn History.outcome(self) -> Frozen<Form> { @forms[@forms.size - 1] }
 
-// Returns the word once the language's first `count` changes have run, unless it came later.
+// Returns the word once the language's first `count` changes have run, unless it came later
+// or its history ended before.
 pub fn History.after(self, count: Size) -> read Form? { (try @forms.get(count - @missed)).value }
 
-pub fn derive(language: Language, entry: Entry, inventory: Inventory) -> History {
+// Follows a word to the end of the year `until`, if there is one, which is not before it arrives.
+pub fn derive(language: Language, entry: Entry, until: Year?, inventory: Inventory) -> History {
+  spec end = result.missed + result.forms.size - 1
+
   // A word misses exactly the changes that aren't later than its arrival.
   claim every index, change in language.changes {
     (index < result.missed) == (entry.arrival is some(year) and change.year <= year)
   }
 
-  // It starts as it was written, and each other change acts on it once, in order.
-  claim result.forms.size == language.changes.size - result.missed + 1
+  // Its history reaches every change up to the year that's given, and no later one.
+  claim result.missed <= end <= language.changes.size
+  claim every index, change in language.changes {
+    (index >= end) == (until is some(year) and change.year > year)
+  }
+
+  // It starts as it was written, and each change in between acts on it once, in order.
   claim result.forms[0] is :spoken(word) and word.sounds == entry.spelling.sounds
   claim every step in 0..result.forms.size - 1 {
     identical(
@@ -45,9 +54,9 @@ pub fn derive(language: Language, entry: Entry, inventory: Inventory) -> History
   }
 
   // The outcome is the last of them.
-  claim identical(result.outcome(), result.forms[language.changes.size - result.missed])
+  claim identical(result.outcome(), result.forms[end - result.missed])
   claim if result.outcome() is :spoken(word) {
-    word.syllables == language.prosody_after(language.changes.size).divide(word.sounds)
+    word.syllables == language.prosody_after(end).divide(word.sounds)
   }
 
   // A loan that's newer than every change keeps the sounds that it came with.
@@ -56,9 +65,10 @@ pub fn derive(language: Language, entry: Entry, inventory: Inventory) -> History
   }
 
   missed = if entry.arrival is some(year) { language.changes_until(year) } else { 0 }
+  reached = if until is some(year) { language.changes_until(year) } else { language.changes.size }
   first = Word(entry.spelling.sounds, entry.spelling.stressed, language.prosody_after(missed))
   var forms: List<Frozen<Form>> = [Frozen.of(Form.spoken(first))]
-  for change in language.changes[missed..] {
+  for change in language.changes[missed..reached] {
     forms.push(undergo(forms[forms.size - 1], change, inventory))
   }
 

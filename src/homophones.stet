@@ -14,7 +14,7 @@ spec fn words_like(column: Column, word: Word) -> [Frozen<Entry>] {
   column.language.entries.filter(entry => column.word_for(entry) == word)
 }
 
-// A word that stopped has no known form, so it isn't like any other.
+// A word that stopped or was lost has no known form, so it isn't like any other.
 pub fn find_homophones(column: Column, inventory: Inventory) -> List<Homophones> {
   // A group has two words or more, and they're all the words that have its form.
   claim every group in result {
@@ -40,11 +40,7 @@ pub fn find_homophones(column: Column, inventory: Inventory) -> List<Homophones>
 
     if form is some(word) and entries.size >= 2 {
       prove identical(entries, words_like(column, word))
-      groups.push(Homophones {
-        word,
-        entries,
-        cause: find_cause(column.language, entries, inventory),
-      })
+      groups.push(Homophones { word, entries, cause: find_cause(column, entries, inventory) })
     }
   }
 
@@ -59,16 +55,17 @@ pub proof fn sounds_and_stress_decide(
   b: Entry,
   inventory: Inventory,
 ) {
-  claim if derive(language, a, inventory) returns first
-      and derive(language, b, inventory) returns second
+  claim if derive(language, a, none, inventory) returns first
+      and derive(language, b, none, inventory) returns second
       and first.outcome() is :spoken(one)
       and second.outcome() is :spoken(other) {
     (one == other) == (one.sounds == other.sounds and one.stress == other.stress)
   }
 }
 
-fn find_cause(language: Language, entries: [Frozen<Entry>], inventory: Inventory) -> Cause {
-  histories = entries.map(entry => derive(language, entry, inventory))
+fn find_cause(column: Column, entries: [Frozen<Entry>], inventory: Inventory) -> Cause {
+  language = column.language
+  histories = entries.map(entry => column.history(entry, inventory))
   all_present = histories.map(history => history.missed).max() else panic("a group has words")
   for count in reverse all_present..language.changes.size {
     if histories.any(history => history.after(count) != histories[0].after(count)) {

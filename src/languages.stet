@@ -32,8 +32,10 @@ pub fn keys_of(meaning: Str) -> List<Text> {
 
 pub fn answers_to(meaning: Str, name: Str) -> Bool { keys_of(meaning).has(unicode.name_key(name)) }
 
+pub type FateKind = shift(meaning: Text) | loss
+
 // What befalls one word in the language named `home`, and leaves its sounds alone.
-pub data Fate { home: Text, year: Year, meaning: Text }
+pub data Fate { home: Text, year: Year, kind: FateKind }
 
 pub type Action = rule(Rule) | new_stress | new_onsets
 
@@ -66,7 +68,7 @@ pub type Refusal =
   | out_of_order(latest: Year)
   | word_out_of_order(latest: Year)
 
-// `fates` is keyed by each word's line, and has them in order of date.
+// `fates` is keyed by each word's line, and has them in order of date. None follows a loss.
 pub type Language {
   pub readonly stage: Stage,
   pub readonly ancestors: List<Stage>,
@@ -127,13 +129,23 @@ pub fn Language.fates_of(self, entry: Entry) -> [Frozen<Fate>] {
   if @fates.get(entry.line) is some(fates) { fates } else { [] }
 }
 
-// Returns what a word means in the end.
+// Returns the year in which a word is lost, if it is.
+pub fn Language.loss_of(self, entry: Entry) -> Year? {
+  if @fates_of(entry).last() is some(fate) and fate.kind is :loss { fate.year } else { none }
+}
+
+// Returns the last meaning that a word has.
 pub fn Language.meaning_of(self, entry: Entry) -> Str {
-  if @fates_of(entry).last() is some(fate) { fate.meaning } else { entry.meaning }
+  for fate in reverse @fates_of(entry) {
+    if fate.kind is :shift(meaning) { return meaning }
+  }
+
+  entry.meaning
 }
 
 pub fn Language.has_meant(self, entry: Entry, name: Str) -> Bool {
-  answers_to(entry.meaning, name) or @fates_of(entry).any(fate => answers_to(fate.meaning, name))
+  answers_to(entry.meaning, name)
+    or @fates_of(entry).any(fate => fate.kind is :shift(meaning) and answers_to(meaning, name))
 }
 
 // Returns the language as it was at the end of a year.
@@ -162,7 +174,7 @@ fn Language.check_exists_before(self, year: Year) {
 }
 
 // Languages are written one after another, and only the latest can be added to. `word_year` is the
-// date of the last shift that's written in it.
+// date of the last shift or loss that's written in it.
 pub type Family {
   pub readonly earlier: List<Language>,
   pub readonly latest: Language,
@@ -251,7 +263,7 @@ pub fn Family.add_entry(edit self, take entry: Entry) {
   @latest.entries.push(Frozen.of(entry))
 }
 
-// Fails unless the next shift may have this date.
+// Fails unless the next shift or loss may have this date.
 pub fn Family.check_word_year(self, year: Year) {
   @latest.check_exists_before(year)
   if @word_year is some(latest) and year < latest { fail Refusal.word_out_of_order(latest) }
@@ -259,6 +271,7 @@ pub fn Family.check_word_year(self, year: Year) {
 
 pub fn Family.add_fate(edit self, entry: Entry, take fate: Fate) {
   require fate.home == @latest.name()
+  require @latest.loss_of(entry) is none
 
   @check_word_year(fate.year)
   @word_year = fate.year

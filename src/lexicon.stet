@@ -21,7 +21,8 @@ pub fn Lexicon.find(edit self, language: Language, name: Str, year: Year) -> Lis
   // Dropping the words that no longer fit keeps a name quick, however many have had it.
   edit listed = @by_key.get(unicode.name_key(name)) else return []
   listed.retain((_, entry) => {
-    entry.arrives_after(year) or answers_to(language.meaning_of(entry), name)
+    language.loss_of(entry) is none
+      and (entry.arrives_after(year) or answers_to(language.meaning_of(entry), name))
   })
 
   listed.values().filter(entry => not entry.arrives_after(year))

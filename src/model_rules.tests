@@ -396,7 +396,8 @@ test "rules do what the model's do" (seed: u64) {
     for index, entry in file.family.latest.entries {
       word = settings.pronounce(words[index])
       expected = settings.spell(rule.run(word, settings)) catch Stopped(_) { "?" }
-      found = derive(file.family.latest, entry, file.inventory).outcome().spell(file.inventory)
+      found =
+        derive(file.family.latest, entry, none, file.inventory).outcome().spell(file.inventory)
       given = "{settings.spell(word)} by {change}, with {settings}"
       expect (given, found) == (given, expected)
     }

@@ -1,11 +1,13 @@
 // Lays out what a survey found, for a terminal.
 import unicode
-import ./history { Form, derive }
+import ./history { Form }
 import ./homophones { Cause, find_homophones }
 import ./languages { Change, Entry, Fate, Language, Year }
 import ./sound_change { Problem }
 import ./sounds { Inventory }
 import ./survey { Column, Survey }
+
+const lost = "†"
 
 // Has a row for each word and a column for each language.
 pub fn cognate_table(survey: Survey) -> Text {
@@ -22,6 +24,7 @@ pub fn cognate_table(survey: Survey) -> Text {
 
 fn cell(column: Column, entry: Entry, inventory: Inventory) -> Text {
   form = column.outcomes.get(entry.line) else return "-"
+  if column.language.loss_of(entry) is not none { return lost }
   meaning = column.language.meaning_of(entry)
   if meaning == entry.meaning {
     form.spell(inventory)
@@ -34,7 +37,7 @@ fn cell(column: Column, entry: Entry, inventory: Inventory) -> Text {
 pub fn word_history(survey: Survey, entry: Entry) -> Text {
   var rows = List<List<Text>>()
   for column in survey.columns {
-    if column.outcomes.has(entry.line) { rows.append(history_rows(survey, column.language, entry)) }
+    if column.outcomes.has(entry.line) { rows.append(history_rows(survey, column, entry)) }
   }
 
   "{entry.meaning}\n{unicode.format_table(rows.map(row => [""] + row), [:left, :left, :right])}"
@@ -42,11 +45,19 @@ pub fn word_history(survey: Survey, entry: Entry) -> Text {
 
 // Each row has a language, a year, a form and what led to it. An ancestor that has a column of its
 // own is left out, since its steps are listed there.
-fn history_rows(survey: Survey, language: Language, entry: Entry) -> List<List<Text>> {
-  history = derive(language, entry, survey.inventory)
-  changes = language.changes[history.missed..]
-  stages = language.ancestors + [language.stage]
+fn history_rows(survey: Survey, column: Column, entry: Entry) -> List<List<Text>> {
+  language = column.language
+  history = column.history(entry, survey.inventory)
+  changes = language.changes[history.missed..history.missed + history.forms.size - 1]
+  var stages = language.ancestors + [language.stage]
   home = stages.find_where(stage => stage.name == entry.home) else panic("words are inherited")
+
+  // A branch that splits off after a loss adds nothing to what the language that lost it lists.
+  if language.fates_of(entry).last() is some(fate) and fate.kind is :loss {
+    if fate.home != language.name() and survey.shows(fate.home) { return [] }
+    last = stages.find_where(stage => stage.name == fate.home) else panic("fates are inherited")
+    stages.truncate(last + 1)
+  }
 
   var rows = List<List<Text>>(), done = 0
   for index in home..stages.size {
@@ -92,7 +103,14 @@ fn change_step(change: Change, form: Form, inventory: Inventory) -> Step {
 }
 
 fn fate_step(fate: Fate, form: Form, inventory: Inventory) -> Step {
-  Step { year: fate.year, form: form.spell(inventory), cause: "now means \"{fate.meaning}\"" }
+  match fate.kind {
+    :shift(meaning) => Step {
+      year: fate.year,
+      form: form.spell(inventory),
+      cause: "now means \"{meaning}\"",
+    }
+    :loss => Step { year: fate.year, form: lost, cause: "lost" }
+  }
 }
 
 pub fn homophone_lists(survey: Survey) -> Text {

@@ -157,7 +157,7 @@ test "the table and the histories agree with the model" (model: ModelFamily) {
       any_stopped = any_stopped or expected == "?"
       expect bare(rows[index][language + 1]) == expected
       if expected == "-" { continue }
-      steps = history_rows(survey, column.language, survey.entries[index])
+      steps = history_rows(survey, column, survey.entries[index])
       expect steps[steps.size - 1][2] == rows[index][language + 1]
       if language != word.home {
         expect bare(steps[0][2]) == model.form(word, parents[language], model.start(language))

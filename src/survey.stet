@@ -1,10 +1,10 @@
 // The languages that the user asked about, with the form that each word ends up with in them.
-import ./history { Form, derive }
+import ./history { Form, History, derive }
 import ./languages { Entry, Language }
 import ./sounds { Inventory }
 import ./words { Word }
 
-// `outcomes` is keyed by each entry's line.
+// `outcomes` is keyed by each entry's line. A word that's lost has the form that it last had.
 pub data Column { language: Language, outcomes: Map<Int, Frozen<Form>> }
 
 fn Column.new(language: Language, inventory: Inventory) -> Column {
@@ -13,24 +13,31 @@ fn Column.new(language: Language, inventory: Inventory) -> Column {
   // It has the form that each of the language's histories ends with, and no other.
   claim every entry in language.entries {
     result.outcomes.get(entry.line) is some(form)
-      and identical(form, derive(language, entry, inventory).outcome())
+      and identical(form, derive(language, entry, language.loss_of(entry), inventory).outcome())
   }
 
   claim every line, _ in result.outcomes { language.entries.any(entry => entry.line == line) }
 
   var outcomes = Map<Int, Frozen<Form>>()
   for entry in language.entries {
-    outcomes[entry.line] = derive(language, entry, inventory).outcome()
+    outcomes[entry.line] = derive(language, entry, language.loss_of(entry), inventory).outcome()
   }
 
   Column { language, outcomes }
 }
 
-// Returns none if the word stopped.
+// Histories aren't kept, since they would take far more memory than their outcomes.
+pub fn Column.history(self, entry: Entry, inventory: Inventory) -> History {
+  derive(@language, entry, @language.loss_of(entry), inventory)
+}
+
+// Returns none if the word stopped or was lost.
 pub fn Column.word_for(self, entry: Entry) -> Word? {
-  claim (result is none) == (@outcomes[entry.line] is :stopped(_, _))
+  claim (result is none)
+    == (@language.loss_of(entry) is not none or @outcomes[entry.line] is :stopped(_, _))
   claim if result is some(word) { @outcomes[entry.line] is :spoken(last) and last == word }
 
+  if @language.loss_of(entry) is not none { return none }
   if @outcomes[entry.line] is :spoken(word) { word } else { none }
 }
 

@@ -1,4 +1,4 @@
-// Runs the real main on families whose words shift their meaning.
+// Runs the real main on families whose words shift their meaning or are lost.
 import server/scenarios { CommandResult, run_command }
 import ./main
 import ./samples
@@ -68,4 +68,52 @@ test "words that sound alike go by what they mean at the time shown" with scenar
     Far
       ˈpa.da  child = leg, since "leg" was borrowed
     """)
+}
+
+const losses = """
+  language Old
+  word pata: stone
+  word pada: foot
+  word atsa: ash
+  language West from Old at 100
+  shift 150 "stone": seed
+  lose 200 "seed"
+  change 200 Lenition: [stop] > [voiced] / V _ V
+  lose 250 "ash"
+  change 300 Voicing: C > [voiced]
+  language Far from West at 200
+  language Near from West at 199
+  """
+
+test "a word is lost in its language, and in branches that split off afterwards" with scenarios {
+  expect run(losses, "table") == printed("""
+    meaning  Old     West    Far     Near
+    stone    ˈpa.ta  †       †       ˈpa.ta "seed"
+    foot     ˈpa.da  ˈba.da  ˈpa.da  ˈpa.da
+    ash      ˈa.tsa  †       ˈa.tsa  ˈa.tsa
+    """)
+  expect run(losses, "table -l West --at 199")
+    == printed("meaning  West\nstone    ˈpa.ta \"seed\"\nfoot     ˈpa.da\nash      ˈa.tsa")
+}
+
+test "a lost word's history ends with its loss, and later branches add no rows" with scenarios {
+  expect run(losses, "history seed {each("-l West", "-l Far", "-l West -l Far")}") == printed("""
+    stone
+      Old        ˈpa.ta
+      West  100  ˈpa.ta  from Old
+            150  ˈpa.ta  now means "seed"
+            200  ˈpa.da  Lenition
+            200  †       lost
+    """)
+}
+
+test "a lost word sounds like no other" with scenarios {
+  expect run(losses, "homophones -l Far") == printed("Far\n  no words sound alike")
+}
+
+test "a word that stopped is still reported once it's lost" with scenarios {
+  outcome = run("language Old\nword tsa: ash\nlose 1 \"ash\"\nchange 1 Law: C > [voiced]", "table")
+  expect outcome.exit_code == 1 and outcome.stdout == "meaning  Old\nash      †\n"
+  expect outcome.stderr.contains("Law (Old, 1)")
+    and outcome.stderr.ends_with("it stopped \"ash\"\n")
 }
