@@ -4,8 +4,11 @@ import ./sound_change { Problem }
 import ./sounds { Inventory }
 import ./words { Word }
 
-// A word that has stopped keeps the change that it couldn't get through.
-pub type Form = spoken(Word) | stopped(Frozen<Change>, Problem)
+// A change that a word couldn't get through.
+pub data Stop { change: Frozen<Change>, problem: Problem }
+
+pub type Stops = List<Stop> where it.size > 0
+pub type Form = spoken(Word) | stopped(Stops)
 
 // The first `missed` of the language's changes were over before the word arrived. `forms` has the
 // word as it arrived, and then as it was after each of the other changes that it lived to see.
@@ -77,7 +80,7 @@ pub fn derive(language: Language, entry: Entry, until: Year?, inventory: Invento
 
 fn undergo(form: Frozen<Form>, change: Frozen<Change>, inventory: Inventory) -> Frozen<Form> {
   // Once a word has stopped, no later change makes up a form for it.
-  claim if form is :stopped(_, _) { identical(result, form) }
+  claim if form is :stopped(_) { identical(result, form) }
 
   // A rule is applied once. If it fails, the word stops, and keeps that change and that problem.
   claim if form is :spoken(word) and change.action is :rule(rule) {
@@ -88,7 +91,7 @@ fn undergo(form: Frozen<Form>, change: Frozen<Change>, inventory: Inventory) -> 
 
   claim if form is :spoken(word) and change.action is :rule(rule) {
     if rule.apply(word, inventory, change.prosody) fails problem {
-      result is :stopped(by, why) and identical(by, change) and why == problem
+      result is :stopped([stop]) and identical(stop.change, change) and stop.problem == problem
     }
   }
 
@@ -115,7 +118,7 @@ fn undergo(form: Frozen<Form>, change: Frozen<Change>, inventory: Inventory) -> 
   :spoken(word) = form else return form
   next = match change.action {
     :rule(rule) => rule.apply(word, inventory, change.prosody) catch problem {
-      return Frozen.of(Form.stopped(change, problem))
+      return Frozen.of(Form.stopped([Stop { change, problem }]))
     }
     :new_stress => Word(word.sounds, none, change.prosody)
     :new_onsets => Word(word.sounds, word.stressed_sound(), change.prosody)
@@ -127,6 +130,6 @@ fn undergo(form: Frozen<Form>, change: Frozen<Change>, inventory: Inventory) -> 
 pub fn Form.spell(self, inventory: Inventory) -> Text {
   match self {
     :spoken(word) => word.spell(inventory)
-    :stopped(_, _) => "?"
+    :stopped(_) => "?"
   }
 }

@@ -11,7 +11,7 @@ pub type Cause = always_alike | loan(Frozen<Entry>) | change(Frozen<Change>)
 pub data Homophones { word: Word, entries: List<Frozen<Entry>>, cause: Cause }
 
 spec fn words_like(column: Column, word: Word) -> [Frozen<Entry>] {
-  column.language.entries.filter(entry => column.word_for(entry) == word)
+  column.entries.filter(entry => column.word_for(entry) == word)
 }
 
 // A word that stopped or was lost has no known form, so it isn't like any other.
@@ -22,7 +22,7 @@ pub fn find_homophones(column: Column, inventory: Inventory) -> List<Homophones>
   }
 
   // No form that two words share is left out.
-  claim every entry in column.language.entries {
+  claim every entry in column.entries {
     if column.word_for(entry) is some(word) and words_like(column, word).size >= 2 {
       result.any(group => group.word == word)
     }
@@ -33,7 +33,7 @@ pub fn find_homophones(column: Column, inventory: Inventory) -> List<Homophones>
     every j in 0..i { result[i].word != result[j].word }
   }
 
-  by_sound = column.language.entries.group_by(entry => column.word_for(entry))
+  by_sound = column.entries.group_by(entry => column.word_for(entry))
   var groups = List<Homophones>()
   for form, entries in by_sound {
     invariant every group in groups { not _rest.has(group.word) }

@@ -160,10 +160,6 @@ pub fn Language.as_of(self, year: Year) -> Language {
   }
 }
 
-pub fn Language.retain_entries(edit self, is_kept: fn(Entry) -> Bool) {
-  @entries.retain(entry => is_kept(entry))
-}
-
 fn Language.branch(self, name: Str, year: Year) -> Language {
   if @stage.split is some(split) and year < split { fail Refusal.too_early(split) }
   Language { ..@as_of(year), stage: Stage { name, split: year }, ancestors: @ancestors + [@stage] }

@@ -63,10 +63,9 @@ fn load_survey(options: Options) -> Survey {
     fail Refused { message: "{options.file}:{e.line}:{e.column}: {e.message}" }
   }
 
-  var languages = choose_languages(file.family, options)
+  languages = choose_languages(file.family, options)
   if options.view is some(:history(meanings)) and not meanings.is_empty() {
-    lines = choose_words(languages, meanings)
-    for edit language in languages { language.retain_entries(entry => lines.has(entry.line)) }
+    return Survey(file.inventory, languages, choose_words(languages, meanings))
   }
 
   Survey(file.inventory, languages)

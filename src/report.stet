@@ -96,7 +96,7 @@ data Step { year: Year, form: Text, cause: Text }
 fn change_step(change: Change, form: Form, inventory: Inventory) -> Step {
   cause = match form {
     :spoken(_) => change.name
-    :stopped(_, problem) => "{change.name} {explain(problem, inventory)}"
+    :stopped(stops) => "{change.name} {explain(stops[0].problem, inventory)}"
   }
 
   Step { year: change.year, form: form.spell(inventory), cause }
@@ -142,30 +142,29 @@ fn since(cause: Cause, language: Language) -> Text {
 }
 
 spec fn none_stopped(column: Column, entries: [Frozen<Entry>]) -> Bool {
-  every entry in entries { column.outcomes.get(entry.line) is not some(:stopped(_, _)) }
+  every entry in entries { column.outcomes.get(entry.line) is not some(:stopped(_)) }
 }
 
 // Returns a message for each way in which a change stopped words, which starts with its line.
 pub fn problem_messages(survey: Survey) -> List<Text> {
   // There's a message exactly when some word has stopped.
-  claim result.is_empty()
-    == every column in survey.columns { none_stopped(column, column.language.entries) }
+  claim result.is_empty() == every column in survey.columns { none_stopped(column, column.entries) }
 
   var stopped = Map<(Int, Text), Map<Int, Text>>()
   for index, column in survey.columns {
-    spec was_clear = every each in survey.columns[..index] {
-      none_stopped(each, each.language.entries)
-    }
+    spec was_clear = every each in survey.columns[..index] { none_stopped(each, each.entries) }
 
     invariant stopped.is_empty() == was_clear
 
-    for done, entry in column.language.entries {
-      invariant stopped.is_empty()
-        == (was_clear and none_stopped(column, column.language.entries[..done]))
+    for done, entry in column.entries {
+      invariant stopped.is_empty() == (was_clear and none_stopped(column, column.entries[..done]))
 
-      :stopped(change, problem) = column.outcomes[entry.line] else continue
-      what = "{label(change)} {explain(problem, survey.inventory)}"
-      stopped.get_or_insert((change.line, what), Map()).put(entry.line, "\"{entry.meaning}\"")
+      :stopped(stops) = column.outcomes[entry.line] else continue
+      for stop in stops {
+        what = "{label(stop.change)} {explain(stop.problem, survey.inventory)}"
+        stopped.get_or_insert((stop.change.line, what), Map())
+          .put(entry.line, "\"{entry.meaning}\"")
+      }
     }
   }
 

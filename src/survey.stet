@@ -4,26 +4,37 @@ import ./languages { Entry, Language }
 import ./sounds { Inventory }
 import ./words { Word }
 
-// `outcomes` is keyed by each entry's line. A word that's lost has the form that it last had.
-pub data Column { language: Language, outcomes: Map<Int, Frozen<Form>> }
+// `entries` has the words that were asked for, and `outcomes` is keyed by their lines. A word
+// that's lost has the form that it last had.
+pub data Column {
+  language: Language,
+  entries: List<Frozen<Entry>>,
+  outcomes: Map<Int, Frozen<Form>>,
+}
 
-fn Column.new(language: Language, inventory: Inventory) -> Column {
+fn Column.new(language: Language, asked: Set<Int>?, inventory: Inventory) -> Column {
   claim identical(result.language, language)
+  claim identical(result.entries, language.entries.filter(entry => is_asked(entry, asked)))
 
-  // It has the form that each of the language's histories ends with, and no other.
-  claim every entry in language.entries {
+  // It has the form that each of their histories ends with, and no other.
+  claim every entry in result.entries {
     result.outcomes.get(entry.line) is some(form)
       and identical(form, derive(language, entry, language.loss_of(entry), inventory).outcome())
   }
 
-  claim every line, _ in result.outcomes { language.entries.any(entry => entry.line == line) }
+  claim every line, _ in result.outcomes { result.entries.any(entry => entry.line == line) }
 
+  entries = language.entries.filter(entry => is_asked(entry, asked))
   var outcomes = Map<Int, Frozen<Form>>()
-  for entry in language.entries {
+  for entry in entries {
     outcomes[entry.line] = derive(language, entry, language.loss_of(entry), inventory).outcome()
   }
 
-  Column { language, outcomes }
+  Column { language, entries, outcomes }
+}
+
+fn is_asked(entry: Entry, asked: Set<Int>?) -> Bool {
+  if asked is some(lines) { lines.has(entry.line) } else { true }
 }
 
 // Histories aren't kept, since they would take far more memory than their outcomes.
@@ -34,7 +45,7 @@ pub fn Column.history(self, entry: Entry, inventory: Inventory) -> History {
 // Returns none if the word stopped or was lost.
 pub fn Column.word_for(self, entry: Entry) -> Word? {
   claim (result is none)
-    == (@language.loss_of(entry) is not none or @outcomes[entry.line] is :stopped(_, _))
+    == (@language.loss_of(entry) is not none or @outcomes[entry.line] is :stopped(_))
   claim if result is some(word) { @outcomes[entry.line] is :spoken(last) and last == word }
 
   if @language.loss_of(entry) is not none { return none }
@@ -44,14 +55,19 @@ pub fn Column.word_for(self, entry: Entry) -> Word? {
 // `entries` has each word that's in any of the columns, in the file's order.
 pub data Survey { inventory: Inventory, columns: List<Column>, entries: List<Frozen<Entry>> }
 
-pub fn Survey.new(take inventory: Inventory, languages: [Language]) -> Survey {
+// `asked` has the lines of the words to run, unless that's all of them.
+pub fn Survey.new(
+  take inventory: Inventory,
+  languages: [Language],
+  asked: Set<Int>? = none,
+) -> Survey {
   claim result.columns.size == languages.size
   claim every index, column in result.columns {
-    identical(column, Column(languages[index], result.inventory))
+    identical(column, Column(languages[index], asked, result.inventory))
   }
 
-  columns = languages.map(language => Column(language, inventory))
-  var entries = languages.flat_map(language => language.entries)
+  columns = languages.map(language => Column(language, asked, inventory))
+  var entries = columns.flat_map(column => column.entries)
   entries.sort_by(entry => entry.line)
   entries.dedup_by(entry => entry.line)
   Survey { inventory, columns, entries }
