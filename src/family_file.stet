@@ -2,7 +2,9 @@
 import bitset { BitSet }
 import scan { ParseError, Scanner }
 import unicode
-import ./languages { Action, Change, Entry, Family, Fate, Language, Refusal, Year }
+import ./languages {
+  Action, Change, Coinage, Entry, Family, Fate, Language, Part, PartSource, Refusal, Year,
+}
 import ./lexicon { Lexicon }
 import ./notation { Names, read_name, token_start }
 import ./rule_notation { read_rule, read_spelling }
@@ -51,6 +53,7 @@ type Keyword =
   | language
   | word
   | borrow
+  | coin
   | shift
   | lose
   | change
@@ -91,7 +94,7 @@ table explain(refusal: Refusal) -> Text {
   :no_such_parent            => "the parent has to be a language above this line"
   :too_early(split)          => "this date is too early, as the language only splits off at the end of {split}"
   :out_of_order(latest)      => "changes go in order of date, and the one before this is in {latest}"
-  :word_out_of_order(latest) => "shifts and losses go in order of date, and the one before this is in {latest}"
+  :word_out_of_order(latest) => "coinages, shifts and losses go in order of date, and the one before this is in {latest}"
 }
 
 // Reads a statement above the first language, or that language's own.
@@ -111,7 +114,7 @@ fn Reader.read_declaration(edit self, keyword: Keyword, edit line: Scanner) {
       if not @seen.has(:onsets) { @prosody.onsets = [[@names.every_sound()]] }
       @family = Family(read_name(edit line, "the language's name"), @prosody)
     }
-    :word | :borrow | :shift | :lose | :change | :repeat =>
+    :word | :borrow | :coin | :shift | :lose | :change | :repeat =>
       fail line.error_at(0, "this has to be below a `language`")
   }
 }
@@ -186,6 +189,19 @@ fn read_event(
       family.add_entry(read_entry(names, family, none, edit line, number))
     }
     :borrow => family.add_entry(read_entry(names, family, read_year(edit line), edit line, number))
+    :coin => {
+      year = read_word_year(family, edit line)
+      coinage = read_coinage(names, family.latest, edit lexicon, year, edit line)
+      meaning = read_meaning(edit line)
+      home = family.latest.name()
+      family.add_entry(Entry {
+        line: number,
+        meaning,
+        origin: :coined(coinage),
+        home,
+        arrival: year,
+      })
+    }
     :shift => {
       year = read_word_year(family, edit line)
       entry = read_quoted(family.latest, edit lexicon, year, edit line)
@@ -217,7 +233,37 @@ fn read_entry(
 ) -> Entry {
   spelling = read_spelling(names, family.latest.prosody_after(0), edit line)
   meaning = read_meaning(edit line)
-  Entry { line: number, meaning, spelling, home: family.latest.name(), arrival }
+  Entry { line: number, meaning, origin: :spelled(spelling), home: family.latest.name(), arrival }
+}
+
+// Reads `ˈ"sun" + "stone" + ni`.
+fn read_coinage(
+  names: Names,
+  language: Language,
+  edit lexicon: Lexicon,
+  year: Year,
+  edit line: Scanner,
+) -> Coinage {
+  var parts = List<Part>(), marked: Size? = none
+  while parts.is_empty() or line.eat_token("+") {
+    start = token_start(edit line)
+    marks_word = (line.rest.starts_with(`ˈ"`) and line.eat("ˈ"))
+      or (line.rest.starts_with(`'"`) and line.eat("'"))
+    source: PartSource = if line.peek() == '"' {
+      :quoted(read_quoted(language, edit lexicon, year, edit line).line)
+    } else {
+      :spelled(read_spelling(names, language.prosody_after(0), edit line, ends: [':', '+']))
+    }
+
+    if marks_word or (source is :spelled(spelling) and spelling.stressed is not none) {
+      if marked is not none { fail line.error_at(start, "a word has only one stress mark") }
+      marked = parts.size
+    }
+
+    parts.push(Part { written: line.text_since(start), source })
+  }
+
+  Coinage { parts, marked }
 }
 
 // Reads `: father`.

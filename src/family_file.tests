@@ -146,3 +146,21 @@ test "a mistake in a loss is reported" {
   expect mistake_below_stone(`lose 1 "rock": seed`).starts_with("6:14: ")
   expect mistake_below_stone("shift 2 \"rock\": seed\nlose 1 \"rock\"").ends_with("this is in 2")
 }
+
+test "a mistake in a coinage is reported" {
+  expect mistake_in_branch("coin 100 pa: x").starts_with("this date is too early")
+  expect mistake_in_branch(each("coin 400 : x", "coin 400 pa +: x", "coin 400 + pa: x"))
+    == "expected a sound"
+  expect mistake_in_branch("coin 400 ˈp + a: x") == "there's no nucleus after the stress mark"
+  expect mistake_below_stone(`coin 1 "x": x`).starts_with("6:8: no word")
+  expect mistake_below_stone(`coin 1 "rock" a: x`).starts_with("6:15: ")
+  expect mistake_below_stone("coin 1 ˈ\"rock\" + {each("ˈa", `'"rock"`)}: x")
+    == "6:18: a word has only one stress mark"
+  expect mistake_below_stone("coin 2 a: x\nlose 1 \"rock\"").ends_with("this is in 2")
+  expect mistake_below_stone("lose 2 \"rock\"\ncoin 1 a: x").ends_with("this is in 2")
+  expect mistake_below_stone("coin 2 a: x\nborrow 1 a: y\nchange 1: a > a") == ""
+}
+
+test "only a coinage has parts" {
+  expect mistake_in_branch("borrow 400 pa+ta: x") == "expected a sound"
+}

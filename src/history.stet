@@ -1,12 +1,14 @@
 // Runs one word down one line of descent.
-import ./languages { Change, Entry, Language, Year }
+import ./languages { Change, Entry, Language, Origin, Year }
 import ./sound_change { Problem }
-import ./sounds { Inventory }
+import ./sounds { Inventory, SoundId }
+import ./syllables { Prosody }
 import ./words { Word }
 
 // A change that a word couldn't get through.
 pub data Stop { change: Frozen<Change>, problem: Problem }
 
+// A word has several if it was coined from parts that had stopped for different reasons.
 pub type Stops = List<Stop> where it.size > 0
 pub type Form = spoken(Word) | stopped(Stops)
 
@@ -21,7 +23,14 @@ pub fn History.outcome(self) -> Frozen<Form> { @forms[@forms.size - 1] }
 pub fn History.after(self, count: Size) -> read Form? { (try @forms.get(count - @missed)).value }
 
 // Follows a word to the end of the year `until`, if there is one, which is not before it arrives.
-pub fn derive(language: Language, entry: Entry, until: Year?, inventory: Inventory) -> History {
+// If it's a coinage, `parts` has the form that each of its parts had at the time.
+pub fn derive(
+  language: Language,
+  entry: Entry,
+  parts: [Frozen<Form>],
+  until: Year?,
+  inventory: Inventory,
+) -> History {
   spec end = result.missed + result.forms.size - 1
 
   // A word misses exactly the changes that aren't later than its arrival.
@@ -35,8 +44,7 @@ pub fn derive(language: Language, entry: Entry, until: Year?, inventory: Invento
     (index >= end) == (until is some(year) and change.year > year)
   }
 
-  // It starts as it was written, and each change in between acts on it once, in order.
-  claim result.forms[0] is :spoken(word) and word.sounds == entry.spelling.sounds
+  // Each change in between acts on it once, in order.
   claim every step in 0..result.forms.size - 1 {
     identical(
       result.forms[step + 1],
@@ -44,10 +52,12 @@ pub fn derive(language: Language, entry: Entry, until: Year?, inventory: Invento
     )
   }
 
-  // It's first divided and stressed by the settings of the last change that it missed.
-  claim result.forms[0] is :spoken(word)
-    and word
-      == Word(entry.spelling.sounds, entry.spelling.stressed, language.prosody_after(result.missed))
+  // It starts as it was written, divided and stressed by the settings of the last change it missed.
+  claim if entry.origin is :spelled(spelling) {
+    result.forms[0] is :spoken(word)
+      and word.sounds == spelling.sounds
+      and word == Word(spelling.sounds, spelling.stressed, language.prosody_after(result.missed))
+  }
 
   // Every form is divided by the settings of its own time.
   claim every step, form in result.forms {
@@ -63,19 +73,57 @@ pub fn derive(language: Language, entry: Entry, until: Year?, inventory: Invento
   }
 
   // A loan that's newer than every change keeps the sounds that it came with.
-  claim if entry.arrival is some(year) and language.changes.all(change => change.year <= year) {
-    result.outcome() is :spoken(word) and word.sounds == entry.spelling.sounds
+  claim if entry.origin is :spelled(spelling)
+      and entry.arrival is some(year)
+      and language.changes.all(change => change.year <= year) {
+    result.outcome() is :spoken(word) and word.sounds == spelling.sounds
   }
 
   missed = if entry.arrival is some(year) { language.changes_until(year) } else { 0 }
   reached = if until is some(year) { language.changes_until(year) } else { language.changes.size }
-  first = Word(entry.spelling.sounds, entry.spelling.stressed, language.prosody_after(missed))
-  var forms: List<Frozen<Form>> = [Frozen.of(Form.spoken(first))]
+  first = first_form(entry.origin, parts, language.prosody_after(missed))
+  var forms: List<Frozen<Form>> = [Frozen.of(first)]
   for change in language.changes[missed..reached] {
     forms.push(undergo(forms[forms.size - 1], change, inventory))
   }
 
   History { missed, forms }
+}
+
+fn first_form(origin: Origin, parts: [Frozen<Form>], prosody: Prosody) -> Form {
+  match origin {
+    :spelled(spelling) => :spoken(Word(spelling.sounds, spelling.stressed, prosody))
+    :coined(coinage) => join(parts, coinage.marked, prosody)
+  }
+}
+
+fn join(parts: [Frozen<Form>], marked: Size?, prosody: Prosody) -> Form {
+  var sounds = List<SoundId>(), stressed: Size? = none, stops = List<Stop>()
+  for index, part in parts {
+    match part.value {
+      :spoken(word) => {
+        if marked == index and word.stressed_sound() is some(at) { stressed = sounds.size + at }
+        sounds.extend(word.sounds)
+      }
+      :stopped(causes) => stops.extend(causes)
+    }
+  }
+
+  if stops.is_empty() {
+    :spoken(Word(sounds, stressed, prosody))
+  } else {
+    :stopped(distinct(stops))
+  }
+}
+
+// Parts can share a cause, which would otherwise pile up along a chain of coinages.
+fn distinct(stops: [Stop]) -> List<Stop> {
+  var seen = Set<(Int, Problem)>(), kept = List<Stop>()
+  for stop in stops {
+    if seen.add((stop.change.line, stop.problem)) { kept.push(stop) }
+  }
+
+  kept
 }
 
 fn undergo(form: Frozen<Form>, change: Frozen<Change>, inventory: Inventory) -> Frozen<Form> {

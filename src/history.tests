@@ -5,7 +5,8 @@ import ./samples
 fn outcomes(languages: Str) -> List<Text> {
   file = samples.family(languages)
   file.family.languages().map(language => {
-    forms = language.entries.map(entry => derive(language, entry, none, file.inventory).outcome())
+    forms =
+      language.entries.map(entry => derive(language, entry, [], none, file.inventory).outcome())
     "{language.name()}: {forms.map(form => form.spell(file.inventory)).join(" ")}"
   })
 }
@@ -82,7 +83,7 @@ fn end_of_chain(links: Size) -> Text {
       + "repeat 1: \{{symbols[..links].join(" ")}} > \{{symbols[1..].join(" ")}}"
   )
   language = file.family.latest
-  derive(language, language.entries[0], none, file.inventory).outcome().spell(file.inventory)
+  derive(language, language.entries[0], [], none, file.inventory).outcome().spell(file.inventory)
 }
 
 test "a repeat may make as many passes as the word has sounds, plus 100" {

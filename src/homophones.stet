@@ -1,12 +1,12 @@
 // Finds the words of a language that sound alike, and what made them so.
-import ./history { derive }
+import ./history { Form, derive }
 import ./languages { Change, Entry, Language }
 import ./sounds { Inventory }
 import ./survey { Column }
 import ./words { Word }
 
 // What last brought the words of a group together. From then on no change can part them.
-pub type Cause = always_alike | loan(Frozen<Entry>) | change(Frozen<Change>)
+pub type Cause = always_alike | arrival(Frozen<Entry>) | change(Frozen<Change>)
 
 pub data Homophones { word: Word, entries: List<Frozen<Entry>>, cause: Cause }
 
@@ -52,11 +52,13 @@ pub fn find_homophones(column: Column, inventory: Inventory) -> List<Homophones>
 pub proof fn sounds_and_stress_decide(
   language: Language,
   a: Entry,
+  a_parts: [Frozen<Form>],
   b: Entry,
+  b_parts: [Frozen<Form>],
   inventory: Inventory,
 ) {
-  claim if derive(language, a, none, inventory) returns first
-      and derive(language, b, none, inventory) returns second
+  claim if derive(language, a, a_parts, none, inventory) returns first
+      and derive(language, b, b_parts, none, inventory) returns second
       and first.outcome() is :spoken(one)
       and second.outcome() is :spoken(other) {
     (one == other) == (one.sounds == other.sounds and one.stress == other.stress)
@@ -74,5 +76,5 @@ fn find_cause(column: Column, entries: [Frozen<Entry>], inventory: Inventory) ->
   }
 
   year = entries.filter_map(entry => entry.arrival).max() else return :always_alike
-  :loan(entries.last_where(entry => entry.arrival == year) else panic("the year came from one"))
+  :arrival(entries.last_where(entry => entry.arrival == year) else panic("the year came from one"))
 }

@@ -8,7 +8,7 @@ fn groups(lines: Str) -> List<Text> {
   find_homophones(survey.columns[0], file.inventory).map(group => {
     cause = match group.cause {
       :always_alike => "always"
-      :loan(entry) => "loan {entry.meaning}"
+      :arrival(entry) => "loan {entry.meaning}"
       :change(change) => "{change.year}"
     }
 

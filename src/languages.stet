@@ -9,12 +9,20 @@ import ./syllables { Prosody }
 
 pub type Year = Int
 
-// A word of the vocabulary, as it entered the language named `home`. Only a loan has an `arrival`.
-// `meaning` is its first. Its line in the file tells it apart from others with the same meaning.
-pub data Entry { line: Int, meaning: Text, spelling: Spelling, home: Text, arrival: Year? }
+// A quoted part names a word by its line.
+pub type PartSource = spelled(Spelling) | quoted(line: Int)
+pub data Part { written: Text, source: PartSource }
+
+// `marked` is the index of the part that has a stress mark.
+pub data Coinage { parts: List<Part>, marked: Size? }
+pub type Origin = spelled(Spelling) | coined(Coinage)
+
+// A word of the vocabulary, as it entered the language named `home`, with its first meaning. Only a
+// loan or a coinage has an `arrival`. Its line in the file tells it apart from other words.
+pub data Entry { line: Int, meaning: Text, origin: Origin, home: Text, arrival: Year? }
 
 pub fn Entry.arrives_after(self, year: Year) -> Bool {
-  // A word that's inherited, or borrowed by the end of the year, is there for a branch to take.
+  // A word that's inherited, or has arrived by the end of the year, is there for a branch to take.
   claim (not result) == (@arrival is none or (@arrival is some(arrival) and arrival <= year))
 
   @arrival is some(arrival) and arrival > year
@@ -125,6 +133,12 @@ pub fn Language.prosody_after(self, count: Size) -> read Prosody {
   if count == 0 { @first_prosody } else { @changes[count - 1].prosody }
 }
 
+pub fn Language.entry_at(self, line: Int) -> Frozen<Entry> {
+  entry = @entries[@entries.partition_point(each => each.line < line)]
+  if entry.line != line { panic("a language has the parts of each of its words") }
+  entry
+}
+
 pub fn Language.fates_of(self, entry: Entry) -> [Frozen<Fate>] {
   if @fates.get(entry.line) is some(fates) { fates } else { [] }
 }
@@ -170,7 +184,7 @@ fn Language.check_exists_before(self, year: Year) {
 }
 
 // Languages are written one after another, and only the latest can be added to. `word_year` is the
-// date of the last shift or loss that's written in it.
+// date of the last coinage, shift or loss that's written in it.
 pub type Family {
   pub readonly earlier: List<Language>,
   pub readonly latest: Language,
@@ -248,18 +262,24 @@ pub fn Family.add_entry(edit self, take entry: Entry) {
     identical(@latest.entries, old @latest.entries + [Frozen.of(old entry)])
   }
 
-  // It's only refused if it arrives by the year of the split, and nothing else changes.
+  // It's only refused if it arrives by the year of the split, or is a coinage that's out of order.
+  // Nothing else changes.
   claim fails
     == ((old entry).arrival is some(year)
-      and (old @latest).stage.split is some(split)
-      and year <= split)
+      and (((old @latest).stage.split is some(split) and year <= split)
+        or ((old entry).origin is :coined(_) and old @word_year is some(latest) and year < latest)))
   claim @latest.has_origin_of(old @latest) and identical(@latest.changes, old @latest.changes)
 
   if entry.arrival is some(year) { @latest.check_exists_before(year) }
+  if entry.origin is :coined(_) and entry.arrival is some(year) {
+    @check_word_year(year)
+    @word_year = year
+  }
+
   @latest.entries.push(Frozen.of(entry))
 }
 
-// Fails unless the next shift or loss may have this date.
+// Fails unless the next coinage, shift or loss may have this date.
 pub fn Family.check_word_year(self, year: Year) {
   @latest.check_exists_before(year)
   if @word_year is some(latest) and year < latest { fail Refusal.word_out_of_order(latest) }

@@ -15,7 +15,13 @@ fn Family.change_in(edit self, year: Year) {
 fn Family.borrow_in(edit self, year: Year) {
   spelling = Spelling { sounds: [], stressed: none }
   line = (@latest.entries.last()?.line else 0) + 1
-  @add_entry(Entry { line, meaning: "", spelling, home: @latest.name(), arrival: year })
+  @add_entry(Entry {
+    line,
+    meaning: "",
+    origin: :spelled(spelling),
+    home: @latest.name(),
+    arrival: year,
+  })
 }
 
 fn Language.years(self) -> Text {

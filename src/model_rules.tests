@@ -397,7 +397,7 @@ test "rules do what the model's do" (seed: u64) {
       word = settings.pronounce(words[index])
       expected = settings.spell(rule.run(word, settings)) catch Stopped(_) { "?" }
       found =
-        derive(file.family.latest, entry, none, file.inventory).outcome().spell(file.inventory)
+        derive(file.family.latest, entry, [], none, file.inventory).outcome().spell(file.inventory)
       given = "{settings.spell(word)} by {change}, with {settings}"
       expect (given, found) == (given, expected)
     }

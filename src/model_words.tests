@@ -194,7 +194,7 @@ test "syllables, stress and positions agree with the model" (seed: u64) {
   lines = words.map(word => "word {word.written()}: x\n").join("")
   file = read_family("{settings.header()}language Old\n{lines}")
   for index, entry in file.family.latest.entries {
-    :spoken(word) = derive(file.family.latest, entry, none, file.inventory).outcome() else {
+    :spoken(word) = derive(file.family.latest, entry, [], none, file.inventory).outcome() else {
       panic("there's no change to stop it")
     }
 

@@ -2,7 +2,7 @@
 import unicode
 import ./history { Form }
 import ./homophones { Cause, find_homophones }
-import ./languages { Change, Entry, Fate, Language, Year }
+import ./languages { Change, Entry, Fate, Language, Origin, Year }
 import ./sound_change { Problem }
 import ./sounds { Inventory }
 import ./survey { Column, Survey }
@@ -15,11 +15,20 @@ pub fn cognate_table(survey: Survey) -> Text {
   for entry in survey.entries {
     var row: List<Text> = [entry.meaning]
     for column in survey.columns { row.push(cell(column, entry, survey.inventory)) }
-    if entry.arrival is some(year) { row.push("borrowed by {entry.home} in {year}") }
+    if entry.arrival is some(year) {
+      row.push("{how_it_came(entry.origin)} by {entry.home} in {year}")
+    }
+
     rows.push(row)
   }
 
   unicode.format_table(rows, [])
+}
+
+// This is only for a word that has a date.
+table how_it_came(origin: Origin) -> Str {
+  :spelled(_) => "borrowed"
+  :coined(_)  => "coined"
 }
 
 fn cell(column: Column, entry: Entry, inventory: Inventory) -> Text {
@@ -65,7 +74,7 @@ fn history_rows(survey: Survey, column: Column, entry: Entry) -> List<List<Text>
     (year, source): (Int?, Text) = if index > home {
       (stage.split, "from {stages[index - 1].name}")
     } else {
-      (entry.arrival, if entry.arrival is none { "" } else { "borrowed" })
+      (entry.arrival, describe_origin(column, entry, survey.inventory))
     }
 
     first = history.forms[done].spell(survey.inventory)
@@ -89,6 +98,23 @@ fn history_rows(survey: Survey, column: Column, entry: Entry) -> List<List<Text>
   }
 
   rows
+}
+
+fn describe_origin(column: Column, entry: Entry, inventory: Inventory) -> Text {
+  :coined(coinage) = entry.origin else return if entry.arrival is none { "" } else { "borrowed" }
+  var parts = List<Text>()
+  for index, form in column.sources.parts_of(entry) {
+    part = coinage.parts[index]
+    parts.push(
+      if part.source is :quoted(_) {
+        "{part.written} ({form.spell(inventory)})"
+      } else {
+        part.written
+      }
+    )
+  }
+
+  "coined from {parts.join(" + ")}"
 }
 
 data Step { year: Year, form: Text, cause: Text }
@@ -136,7 +162,7 @@ pub fn homophone_lists(survey: Survey) -> Text {
 fn since(cause: Cause, language: Language) -> Text {
   match cause {
     :always_alike => "from the start"
-    :loan(entry) => "since \"{language.meaning_of(entry)}\" was borrowed"
+    :arrival(entry) => "since \"{language.meaning_of(entry)}\" was {how_it_came(entry.origin)}"
     :change(change) => "since {label(change)}"
   }
 }

@@ -9,11 +9,18 @@ import ./syllables { Prosody }
 // A word as it was written. `stressed` is the position of the nucleus after a stress mark.
 pub data Spelling { sounds: List<SoundId>, stressed: Size? }
 
-// Reads a word such as kaˈrit.sa. A dot only keeps two symbols from being read as one.
-pub fn read_spelling(names: Names, prosody: Prosody, edit line: Scanner) -> Spelling {
+// Reads a word such as kaˈrit.sa. A dot only keeps two symbols from being read as one. The word
+// ends at a space, or at one of `ends`.
+pub fn read_spelling(
+  names: Names,
+  prosody: Prosody,
+  edit line: Scanner,
+  ends: [Char] = [':'],
+) -> Spelling {
   start = token_start(edit line)
   var sounds = List<SoundId>(), mark: Size? = none
-  while sounds.is_empty() or line.peek() is some(next) and next != ':' and not next.is_space() {
+  while sounds.is_empty()
+      or line.peek() is some(next) and not ends.has(next) and not next.is_space() {
     if line.eat("ˈ") or line.eat("'") {
       if mark is not none { fail line.error_at(start, "a word has only one stress mark") }
       mark = sounds.size

@@ -2,6 +2,7 @@
 import ./history { Form, History, derive }
 import ./languages { Entry, Language }
 import ./sounds { Inventory }
+import ./sources { Sources }
 import ./words { Word }
 
 // `entries` has the words that were asked for, and `outcomes` is keyed by their lines. A word
@@ -9,6 +10,7 @@ import ./words { Word }
 pub data Column {
   language: Language,
   entries: List<Frozen<Entry>>,
+  sources: Sources,
   outcomes: Map<Int, Frozen<Form>>,
 }
 
@@ -19,18 +21,20 @@ fn Column.new(language: Language, asked: Set<Int>?, inventory: Inventory) -> Col
   // It has the form that each of their histories ends with, and no other.
   claim every entry in result.entries {
     result.outcomes.get(entry.line) is some(form)
-      and identical(form, derive(language, entry, language.loss_of(entry), inventory).outcome())
+      and identical(form, result.history(entry, inventory).outcome())
   }
 
   claim every line, _ in result.outcomes { result.entries.any(entry => entry.line == line) }
 
   entries = language.entries.filter(entry => is_asked(entry, asked))
+  sources = Sources(language, entries, inventory)
   var outcomes = Map<Int, Frozen<Form>>()
   for entry in entries {
-    outcomes[entry.line] = derive(language, entry, language.loss_of(entry), inventory).outcome()
+    history = derive(language, entry, sources.parts_of(entry), language.loss_of(entry), inventory)
+    outcomes[entry.line] = history.outcome()
   }
 
-  Column { language, entries, outcomes }
+  Column { language, entries, sources, outcomes }
 }
 
 fn is_asked(entry: Entry, asked: Set<Int>?) -> Bool {
@@ -39,7 +43,7 @@ fn is_asked(entry: Entry, asked: Set<Int>?) -> Bool {
 
 // Histories aren't kept, since they would take far more memory than their outcomes.
 pub fn Column.history(self, entry: Entry, inventory: Inventory) -> History {
-  derive(@language, entry, @language.loss_of(entry), inventory)
+  derive(@language, entry, @sources.parts_of(entry), @language.loss_of(entry), inventory)
 }
 
 // Returns none if the word stopped or was lost.

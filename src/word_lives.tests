@@ -1,4 +1,4 @@
-// Runs the real main on families whose words shift their meaning or are lost.
+// Runs the real main on families whose words are coined, shift their meaning or are lost.
 import server/scenarios { CommandResult, run_command }
 import ./main
 import ./samples
@@ -116,4 +116,81 @@ test "a word that stopped is still reported once it's lost" with scenarios {
   expect outcome.exit_code == 1 and outcome.stdout == "meaning  Old\nash      †\n"
   expect outcome.stderr.contains("Law (Old, 1)")
     and outcome.stderr.ends_with("it stopped \"ash\"\n")
+}
+
+test "a coinage takes its parts as they are that year, and only later changes" with scenarios {
+  family = """
+    language Old
+    word pata: stone
+    language West from Old at 100
+    coin 199 "stone" + ti: before
+    coin 200 "stone" + ti: after
+    change 200: [stop] > [voiced] / V _ V
+    change 300: i > e
+    language East from Old at 100
+    coin 300 "stone"+t+s: sister
+    """
+  expect run(family, "table") == printed("""
+    meaning  Old     West      East
+    stone    ˈpa.ta  ˈpa.da    ˈpa.ta
+    before   -       paˈda.de  -          coined by West in 199
+    after    -       paˈda.te  -          coined by West in 200
+    sister   -       -         ˈpa.tat.s  coined by East in 300
+    """)
+}
+
+test "a marked part keeps its stress if it has any, and is shown as it was written" with scenarios {
+  family = """
+    language Old
+    word kitapa: sun
+    word st: hush
+    coin 1 na + '"Sun" + na: marked
+    coin 1 ˈ"hush" + a.ta.ta: unstressed
+    """
+  expect run(family, "history marked unstressed") == printed("""
+    marked
+      Old  1  na.kiˈta.pa.na  coined from na + '"Sun" (kiˈta.pa) + na
+
+    unstressed
+      Old  1  staˈta.ta  coined from ˈ"hush" (st) + a.ta.ta
+    """)
+}
+
+test "a coinage outlives its parts, and can be what made words alike" with scenarios {
+  family = """
+    language Old
+    word pa: stone
+    borrow 1 papa: father
+    coin 1 "stone" + "stone": gravel
+    lose 1 "stone"
+    shift 2 "gravel": road
+    change 3: a > o
+    """
+  expect run(family, "homophones") == printed("""
+    Old
+      ˈpo.po  father = road, since "road" was coined
+    """)
+}
+
+test "a coinage reports every part that had stopped, and none that stops later" with scenarios {
+  family = """
+    language Old
+    word tsa: ash
+    word fa: fire
+    coin 1 "ash" + "fire": early
+    change 2 First: ts > [voiced] / # _ a #
+    change 3 Second: f > [voiced] / # _ a #
+    coin 3 "ash" + "fire" + "ash": late
+    lose 3 "late"
+    """
+  expect run(family, "history early").exit_code == 0
+  late = run(family, "history late")
+  expect late.exit_code == 1 and late.stdout == """
+    late
+      Old  3  ?  coined from "ash" (?) + "fire" (?) + "ash" (?)
+           3  †  lost\n
+    """
+  [first, second] = late.stderr.lines() else panic("expected two causes: {late.stderr}")
+  expect first.contains("First (Old, 2)") and first.ends_with(`it stopped "late"`)
+  expect second.contains("Second (Old, 3)") and second.ends_with(`it stopped "late"`)
 }
