@@ -194,9 +194,7 @@ pub fn problem_messages(survey: Survey) -> List<Text> {
     }
   }
 
-  stopped.keys()
-    .sorted()
-    .map(key => "{key.0}: {key.1}; it stopped {first_few(stopped[key].values())}")
+  stopped.keys().sorted().map(key => "{key.0}: {key.1}; it stopped {first_few(stopped[key])}")
 }
 
 fn label(change: Change) -> Text { "{change.name} ({change.home}, {change.year})" }
@@ -211,7 +209,9 @@ fn explain(problem: Problem, inventory: Inventory) -> Text {
   }
 }
 
-fn first_few(names: [Text]) -> Text {
+// Names the words in the file's order, whichever language each was first seen in.
+fn first_few(by_line: Map<Int, Text>) -> Text {
+  names = by_line.keys().sorted().map(line => by_line[line])
   shown = names.first_items(5)
   if shown.size == names.size { return shown.join(", ") }
   "{shown.join(", ")} and {names.size - shown.size} more"

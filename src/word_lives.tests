@@ -194,3 +194,16 @@ test "a coinage reports every part that had stopped, and none that stops later" 
   expect first.contains("First (Old, 2)") and first.ends_with(`it stopped "late"`)
   expect second.contains("Second (Old, 3)") and second.ends_with(`it stopped "late"`)
 }
+
+test "a message names its words in the file's order, whichever language is first" with scenarios {
+  family = """
+    language Old
+    coin 1 tsa: ash
+    coin 5 "ash": soot
+    word tsi: ant
+    change 2: C > [voiced]
+    language West from Old at 3
+    """
+  expect run(family, "table -l West -l Old").stderr
+    .ends_with("stopped \"ash\", \"soot\", \"ant\"\n")
+}
