@@ -154,20 +154,31 @@ test "with no command, all three reports are printed" with scenarios {
   })
 }
 
-fn compare_with_model(seed: u64) {
+fn compare_with_model(seed: u64, has_turns: Bool = false) {
   var rng = random.new(seed)
-  family = draw_family(edit rng)
+  family = draw_family(edit rng, has_turns)
   request = family.draw_request(edit rng)
-  (stdout, stderr) = family.output(request)
   scenarios.run(main, autostart: false, files: [("family", family.file)], () => {
-    expect run_command(request.arguments())
-      == CommandResult { exit_code: if stderr.is_empty() { 0 } else { 1 }, stdout, stderr }
+    run = run_command(request.arguments())
+    if family.mistake is some(mistake) {
+      expect run.exit_code == 2 and run.stdout == ""
+      expect run.stderr.starts_with("centuries: family:{mistake.line}:")
+      expect run.stderr.contains(if mistake.is_ambiguous { "several words" } else { "no word" })
+    } else {
+      (stdout, stderr, exit_code) = family.output(request)
+      expect run == CommandResult { exit_code, stdout, stderr }
+    }
   })
 }
 
 test "all that's printed agrees with the model" (seed: u64) with scenarios {
   set_time_limit(5m)  // A repeat that never settles is slow if it has two stars side by side.
   compare_with_model(seed)
+}
+
+test "the model agrees when words are coined, shifted and lost" (seed: u64) with scenarios {
+  set_time_limit(5m)
+  compare_with_model(seed, has_turns: true)
 }
 
 // This seed draws a repeat that grows its words under several starred terms.
