@@ -33,7 +33,15 @@ pub fn Word.stressed_sound(self) -> Size? { @syllables[try @stress].nucleus }
 
 // Returns whether a syllable or the word itself begins or ends before the sound at `gap`.
 pub fn Word.has_break_at(self, gap: Size) -> Bool {
-  gap == 0 or gap == @sounds.size or @syllables.any(syllable => syllable.start == gap)
+  gap == 0
+    or gap == @sounds.size
+    or (@syllable_at(gap) is some(index) and @syllables[index].start == gap)
+}
+
+// A chain of coinages can make a word very long, so this is a binary search.
+fn Word.syllable_at(self, at: Size) -> Size? {
+  index = @syllables.partition_point(syllable => syllable.end <= at)
+  if index < @syllables.size { index } else { none }
 }
 
 // What a rule can ask about where a sound is.
@@ -52,7 +60,7 @@ pub table Position | label: Str {
 }
 
 pub fn Word.is_in(self, at: Size, position: Position) -> Bool {
-  index = @syllables.find_where(syllable => at < syllable.end) else return false
+  index = @syllable_at(at) else return false
   syllable = @syllables[index]
   match position {
     :onset => at < syllable.nucleus
@@ -69,19 +77,25 @@ pub fn Word.is_in(self, at: Size, position: Position) -> Bool {
   }
 }
 
-// Writes the word as a dictionary would, as in aˈmi.ka. As in a file, a dot also parts symbols that
-// would be read as a longer one.
+// Writes the word as a dictionary would, as in aˈmi.ka.
 pub fn Word.spell(self, inventory: Inventory) -> Text {
   if @sounds.is_empty() { return "∅" }
   var text = ""
-  for at, sound in reverse @sounds {
-    symbol = inventory.sounds[sound].symbol
-    text.insert(0, symbol)
-    if inventory.longest_sound(text) != sound { text.insert(symbol.size, ".") }
-    if @syllables.find_where(syllable => syllable.start == at) is some(index) {
-      if @stress == index { text.insert(0, "ˈ") } else if index > 0 { text.insert(0, ".") }
-    }
+  if @syllables.is_empty() { add_symbols(edit text, @sounds, inventory) }
+  for index, syllable in @syllables {
+    if @stress == index { text.add("ˈ") } else if index > 0 { text.add(".") }
+    add_symbols(edit text, @sounds[syllable.start..syllable.end], inventory)
   }
 
   text
+}
+
+// As in a file, a dot parts symbols that would be read as a longer one.
+fn add_symbols(edit text: Text, sounds: [SoundId], inventory: Inventory) {
+  start = text.size
+  for sound in reverse sounds {
+    symbol = inventory.sounds[sound].symbol
+    text.insert(start, symbol)
+    if inventory.longest_sound(text[start..]) != sound { text.insert(start + symbol.size, ".") }
+  }
 }
