@@ -1,8 +1,8 @@
 # centuries
 
 Evolves an invented vocabulary along a family tree. You describe sounds by their features, write
-dated sound changes and loans for each branch, and `centuries` prints the related words side by
-side, the steps behind each, and the words that have come to sound alike.
+dated sound changes, loans and coinages for each branch, and `centuries` prints the related words
+side by side, the steps behind each, and the words that have come to sound alike.
 
 ## Running it
 
@@ -94,7 +94,28 @@ Then come the languages, each followed by what happens in it. Years may be negat
 | `change 200 Name: RULE` | A sound change. The name is optional. Changes are written, and run, in order of date. |
 | `repeat 200 Name: RULE` | A change that reapplies to its own output until nothing changes. |
 | `borrow 300 tipi: tent` | A loan. It undergoes only the changes of later years. |
+| `coin 500 "sun" + "stone" + ni: amber` | A new word, made of one or more parts. It too undergoes only the changes of later years. |
+| `shift 600 "stone": seed` | A word's new meaning. |
+| `lose 700 "sun"` | The end of a word. |
 | `stress 500: first`, `onsets 500: C` | A new setting, which also restresses or redivides every word. |
+
+### Coining, shifting and losing words
+
+These three kinds of line go in order of date among themselves. Within a year they come after the
+changes, along with loans, in the order written. A name in quotes has to find exactly one word. As
+in `history`, it's a meaning in any case, or a part of one between commas. But it only looks at
+words that are written above it and that the language has then, by what they mean then.
+
+- **A coinage** takes the sounds that each quoted word has then. Any other part is spelled as a loan
+  is, and sounds never merge, so `t + s` isn't `ts`. The stress rule then in force stresses it,
+  unless you mark one part: `ˈ"sun"` keeps that word's stress, and `ˈni` works as in a loan. If a
+  part has stopped, the new word is `?` too, and the cause is reported.
+- **A word that shifts** keeps its first meaning as its heading, and its cell adds the new one, as in
+  `ˈpad "seed"`. `history` finds it by any meaning that it has had in a language that's shown.
+- **A word that's lost** is `†` in that language, and in branches that split off afterwards. No later
+  change acts on it, and it sounds like no other. Words that were coined from it live on.
+
+examples/river.txt has all three.
 
 ### Rules
 

@@ -72,6 +72,7 @@ word suːli: sun
 language Coast from Old-River at 200
 change 300 Loss of h: h > ∅
 change 400 Palatalization: {k g} > {tʃ dʒ} / _ V[-back]
+coin 450 "sun" + "stone": amber
 change 500 Lenition: {[stop] [affricate] s} > [voiced] / V _ V
 change 600 Syncope: V[posttonic -last-syllable] > ∅ / V C _ [liquid]
 change 700 Prothesis: ∅ > e / # _ s C
@@ -83,6 +84,8 @@ change 900 Apocope: V[-stressed] > ∅ / V (C) C _ # // C [liquid] _
 language Island from Coast at 750
 change 850 Glide hardening: w > v
 borrow 900 wikita: sail
+shift 950 "road": sea lane
+lose 950 "river"
 change 1000 Spirantization: {b d g} > {v z j} / V _
 change 1100 Raising: V[mid -stressed] > [high]
 
@@ -91,6 +94,7 @@ stress 300 Initial stress: first
 change 400 The stop shift: [stop -voiced] > [fricative] // s _, [nasal] _
 change 450 Devoicing: [stop] > [-voiced]
 borrow 500 tunupi: iron
+coin 550 ˈ"iron" + ki: smith
 repeat 600 Umlaut: V[round] > [-back] / _ C* V[high -back]
 change 700 Syncope: V[-stressed -long -last-syllable] > ∅ / V C _ C V
 change 800 Nasal assimilation: [nasal] > [@place] / _ [stop @place]

@@ -21,6 +21,9 @@ expect_text() {
 river="$(dirname "$0")/../examples/river.txt"
 expect_exit 0 "$PROGRAM" "$river"
 expect_text out 'borrowed by Coast in 850'
+expect_text out 'coined by Coast in 450'
+expect_text out 'now means "sea lane"'
+expect_text out '†'
 
 cp "$river" gap.txt
 echo 'change 950 Voicing: h > [voiced]' >> gap.txt
