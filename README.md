@@ -155,22 +155,25 @@ that finishes.
 | Subject | Proved | Only tested |
 |-|-|-|
 | Loans | A loan misses exactly the changes dated up to its arrival. It starts with the sounds that were read for it, divided and stressed by the settings then in force. | |
-| Branches | A branch starts with exactly its parent's changes, settings and words up to the split. A language holds nothing from outside its own line of descent, and adding to one alters no language before it. A branch, change or loan is refused exactly if its name, parent or date doesn't fit the tree. | Which languages and words `-l`, `--at` and `history` choose. |
+| Coinages | A coinage starts with exactly its parts' sounds, in order. Each quoted part is as the language's changes had left it at the end of that year. It misses the same changes that a loan would. A marked part keeps its stress, and otherwise the stress rule then in force places it. It starts as `?` exactly if a part has stopped, and keeps each such cause. | |
+| Shifts and losses | A shift or a loss is recorded for just the one word. A lost word undergoes the changes up to the end of its year, and no later one. No word's sounds depend on its shifts, on when it's lost, or on any word but its parts. A coinage, shift or loss leaves the changes, the other words and every earlier year as they were. Its date is refused exactly if it isn't after the split, or is before that of the last such line. | Which meaning is shown. Which word a quoted name finds, though it's proved not to be one that's lost or has yet to arrive. |
+| Branches | A branch starts with exactly its parent's changes, settings, words, shifts and losses up to the split. A language holds nothing from outside its own line of descent, and adding to one alters no language before it. A branch, change or loan is refused exactly if its name, parent or date doesn't fit the tree. | Which languages and words `-l`, `--at` and `history` choose. |
 | Settings | A `stress` or `onsets` line leaves the other settings as they were, and a rule leaves them all. Neither line alters a sound. `stress` places every word's stress again, and `onsets` leaves it on its vowel. | |
-| Histories | Each change that a word doesn't miss acts on it once, in order. If the change fails, the word stops there and stays stopped. The form that's kept for the table is the history's last. | Which rows are printed, and what's in them. |
+| Histories | Each change that a word doesn't miss acts on it once, in order, until it's lost. If the change fails, the word stops there and stays stopped. The form that's kept for the table is the history's last. | Which rows are printed, and what's in them. |
 | Matches | At a match, the target and an environment fit with one value for each variable, and no exception fits with those values. A place that fits is only refused if an exception can fit too. | Which fit wins, if a variable could stand for several things, and that another is tried when an exception rules one out. Which positions a sound is in, such as `coda`, and where `.` fits. |
 | Passes | An unmarked rule makes one pass. A pass finds its matches only in the word as it was, replaces no sound twice, and skips a match only if it would change nothing, or overlaps an earlier one that does. A `repeat` makes one pass after another, and nothing else. When it ends, no match is left that it would change. It only stops a word for a sound that one of its passes needs, or at its limit on passes or growth. | |
-| Features | No two sounds have the same features. Each sound that a rule puts in has exactly the features that the rule asks for. A pass fails only if a match asks for a combination that no sound has. There's a message exactly when some word has stopped. | What the messages say, that each cause gets one, and the exit code. |
+| Features | No two sounds have the same features. Each sound that a rule puts in has exactly the features that the rule asks for. A pass fails only if a match asks for a combination that no sound has. There's a message exactly when a word that was asked for has stopped, even if it's since been lost. | What the messages say, that each cause gets one, and the exit code. |
 | Syllables | Every form is divided by the settings of its own time. Each syllable has one nucleus, and inside a word it has the longest onset allowed. It's heavy exactly if it has a coda or a heavy nucleus. | |
 | Stress | A word starts with the stress that's marked. Without a mark, it falls on the first place named that's heavy, or else on the syllable nearest to the last place named. A vowel outside a rule's targets keeps its stress, and so does one that brackets or a list keep as a vowel. Any other hands it to a vowel of the result, and if there's none, the stress rule places it. | Which vowel it's handed to, if the result has several. |
-| Sounding alike | The groups are exactly those of two or more words with the same sounds and stress, each listed once. A word that has stopped is in none. | Since when they've been alike. |
+| Sounding alike | The groups are exactly those of two or more words with the same sounds and stress, each listed once. A word that has stopped or been lost is in none. | Since when they've been alike. |
 
-Checked on every run: a `repeat` only gives a form that one more pass leaves alone, and no two words
-of a language come from the same line.
+Checked on every run: a `repeat` only gives a form that one more pass leaves alone, no two words of
+a language come from the same line, a language has the parts of each word that's coined in it, and
+nothing befalls a word that's lost.
 
 Reading the file and all printing are only tested. Besides their examples, the tests compare the
 program with a plain model that shares none of its code (src/model_*.tests). The model draws whole
-families, with every kind of rule and setting, and gives the exact output, messages and exit code.
-It uses eight sounds of one letter each and makes no mistakes outside its rules. Other tests draw
-lists and printed words with longer symbols. Accents and the wording of a file's mistakes have only
-examples.
+families, with every kind of line, rule and setting, and gives the exact output, messages and exit
+code. It uses eight sounds of one letter each, and makes no mistakes outside its rules and its quoted
+names. Other tests draw lists and printed words with longer symbols. Accents and the wording of a
+file's mistakes have only examples. test/chains.sh runs thousands of coinages, shifts and losses.

@@ -31,7 +31,7 @@ pub fn derive(
   until: Year?,
   inventory: Inventory,
 ) -> History {
-  spec end = result.missed + result.forms.size - 1
+  spec end = if until is some(year) { language.changes_until(year) } else { language.changes.size }
 
   // A word misses exactly the changes that aren't later than its arrival.
   claim every index, change in language.changes {
@@ -39,9 +39,9 @@ pub fn derive(
   }
 
   // Its history reaches every change up to the year that's given, and no later one.
-  claim result.missed <= end <= language.changes.size
+  claim result.missed <= end and result.forms.size == end - result.missed + 1
   claim every index, change in language.changes {
-    (index >= end) == (until is some(year) and change.year > year)
+    (index - result.missed >= result.forms.size - 1) == (until is some(year) and change.year > year)
   }
 
   // Each change in between acts on it once, in order.
@@ -57,6 +57,14 @@ pub fn derive(
     result.forms[0] is :spoken(word)
       and word.sounds == spelling.sounds
       and word == Word(spelling.sounds, spelling.stressed, language.prosody_after(result.missed))
+  }
+
+  // A coinage starts as its parts, joined under those same settings.
+  claim if entry.origin is :coined(coinage) {
+    identical(
+      result.forms[0].value,
+      join(parts, coinage.marked, language.prosody_after(result.missed)),
+    )
   }
 
   // Every form is divided by the settings of its own time.
@@ -79,6 +87,13 @@ pub fn derive(
     result.outcome() is :spoken(word) and word.sounds == spelling.sounds
   }
 
+  // So does a coinage.
+  claim if entry.origin is :coined(_)
+      and entry.arrival is some(year)
+      and language.changes.all(change => change.year <= year) {
+    if result.outcome() is :spoken(word) { word.sounds == sounds_of(parts) }
+  }
+
   missed = if entry.arrival is some(year) { language.changes_until(year) } else { 0 }
   reached = if until is some(year) { language.changes_until(year) } else { language.changes.size }
   first = first_form(entry.origin, parts, language.prosody_after(missed))
@@ -90,6 +105,31 @@ pub fn derive(
   History { missed, forms }
 }
 
+// Two histories of one word agree as far as they both go, if the changes are the same. So its forms
+// don't depend on what other words there are, on what it means, or on when it's lost. And the form
+// that a coinage takes from it is one that's in its own history.
+pub proof fn only_changes_alter_a_word(
+  a: Language,
+  a_until: Year?,
+  b: Language,
+  b_until: Year?,
+  entry: Entry,
+  parts: [Frozen<Form>],
+  inventory: Inventory,
+  step: Size,
+) {
+  require identical(a.changes, b.changes), a.has_origin_of(b)
+  claim if derive(a, entry, parts, a_until, inventory) returns one
+      and derive(b, entry, parts, b_until, inventory) returns other
+      and step < min(one.forms.size, other.forms.size) {
+    one.missed == other.missed and identical(one.forms[step], other.forms[step])
+  }
+
+  if step > 0 {
+    only_changes_alter_a_word(a, a_until, b, b_until, entry, parts, inventory, step - 1)
+  }
+}
+
 fn first_form(origin: Origin, parts: [Frozen<Form>], prosody: Prosody) -> Form {
   match origin {
     :spelled(spelling) => :spoken(Word(spelling.sounds, spelling.stressed, prosody))
@@ -97,9 +137,60 @@ fn first_form(origin: Origin, parts: [Frozen<Form>], prosody: Prosody) -> Form {
   }
 }
 
+spec fn sounds_of(parts: [Frozen<Form>]) -> [SoundId] {
+  last = parts.last() else return []
+  before = sounds_of(parts[..parts.size - 1])
+  if last is :spoken(word) { before + word.sounds } else { before }
+}
+
+spec fn has_cause(stops: [Stop], cause: Stop) -> Bool {
+  any stop in stops {
+    stop.change.line == cause.change.line and stop.problem == cause.problem
+  }
+}
+
 fn join(parts: [Frozen<Form>], marked: Size?, prosody: Prosody) -> Form {
+  // It has the sounds of each part in turn, and no others. If a part has stopped, nothing is
+  // guessed.
+  claim (result is :spoken(_)) == every part in parts { part is :spoken(_) }
+  claim if result is :spoken(word) {
+    word.sounds == sounds_of(parts) and word.syllables == prosody.divide(word.sounds)
+  }
+
+  // A marked part keeps its stress, if it has any. Otherwise the language's rule places it.
+  claim if result is :spoken(word) {
+    if marked is some(index)
+        and parts.get(index) is some(:spoken(part))
+        and part.stressed_sound() is some(at) {
+      if at < part.sounds.size and prosody.nuclei.has(part.sounds[at]) {
+        word.stressed_sound() is some(now) and now == sounds_of(parts[..index]).size + at
+      }
+    } else {
+      word.stress == prosody.stress.choose(word.syllables)
+    }
+  }
+
+  // It keeps every cause for which a part stopped.
+  claim every part in parts {
+    if part is :stopped(causes) {
+      result is :stopped(kept) and every cause in causes { has_cause(kept, cause) }
+    }
+  }
+
   var sounds = List<SoundId>(), stressed: Size? = none, stops = List<Stop>()
   for index, part in parts {
+    invariant sounds == sounds_of(parts[..index])
+    invariant if marked is some(mark)
+        and mark < index
+        and parts[mark] is :spoken(word)
+        and word.stressed_sound() is some(at) {
+      stressed is some(now)
+        and now == sounds_of(parts[..mark]).size + at
+        and (at >= word.sounds.size or sounds.get(now) == word.sounds[at])
+    } else {
+      stressed is none
+    }
+
     match part.value {
       :spoken(word) => {
         if marked == index and word.stressed_sound() is some(at) { stressed = sounds.size + at }
@@ -118,6 +209,8 @@ fn join(parts: [Frozen<Form>], marked: Size?, prosody: Prosody) -> Form {
 
 // Parts can share a cause, which would otherwise pile up along a chain of coinages.
 fn distinct(stops: [Stop]) -> List<Stop> {
+  claim every stop in stops { has_cause(result, stop) }
+
   var seen = Set<(Int, Problem)>(), kept = List<Stop>()
   for stop in stops {
     if seen.add((stop.change.line, stop.problem)) { kept.push(stop) }

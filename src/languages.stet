@@ -76,7 +76,7 @@ pub type Refusal =
   | out_of_order(latest: Year)
   | word_out_of_order(latest: Year)
 
-// `fates` is keyed by each word's line, and has them in order of date. None follows a loss.
+// `fates` is keyed by each word's line, and has them in order of date.
 pub type Language {
   pub readonly stage: Stage,
   pub readonly ancestors: List<Stage>,
@@ -102,15 +102,32 @@ pub type Language {
   // Nothing gets in from outside the language's own line of descent.
   claim every change in @changes { is_in_line(change.home, @stage, @ancestors) }
   claim every entry in @entries { is_in_line(entry.home, @stage, @ancestors) }
+  claim every _, fates in @fates {
+    every fate in fates { is_in_line(fate.home, @stage, @ancestors) }
+  }
+
+  // Nothing more befalls a word once it's lost.
+  claim every _, fates in @fates {
+    every i in 1..fates.size { fates[i - 1].kind is not :loss }
+  }
 
 spec fn is_in_line(name: Str, own: Stage, ancestors: [Stage]) -> Bool {
   name == own.name or any ancestor in ancestors { name == ancestor.name }
 }
 
-spec fn Language.has_origin_of(self, other: Language) -> Bool {
+pub spec fn Language.has_origin_of(self, other: Language) -> Bool {
   @stage == other.stage
     and @ancestors == other.ancestors
     and identical(@first_prosody, other.first_prosody)
+}
+
+// Whether it has all that the other language had by the end of a year, and nothing later.
+spec fn Language.is_state_of(self, other: Language, year: Year) -> Bool {
+  identical(@changes, other.changes.filter(change => change.year <= year))
+    and identical(@entries, other.entries.filter(entry => not entry.arrives_after(year)))
+    and every entry: Entry {
+      identical(@fates_of(entry), other.fates_of(entry).filter(fate => fate.year <= year))
+    }
 }
 
 pub fn Language.name(self) -> Str { @stage.name }
@@ -134,6 +151,8 @@ pub fn Language.prosody_after(self, count: Size) -> read Prosody {
 }
 
 pub fn Language.entry_at(self, line: Int) -> Frozen<Entry> {
+  claim result.line == line and any entry in @entries { identical(entry, result) }
+
   entry = @entries[@entries.partition_point(each => each.line < line)]
   if entry.line != line { panic("a language has the parts of each of its words") }
   entry
@@ -145,6 +164,14 @@ pub fn Language.fates_of(self, entry: Entry) -> [Frozen<Fate>] {
 
 // Returns the year in which a word is lost, if it is.
 pub fn Language.loss_of(self, entry: Entry) -> Year? {
+  claim every fate in @fates_of(entry) {
+    if fate.kind is :loss { result == fate.year }
+  }
+
+  claim if result is not none {
+    any fate in @fates_of(entry) { fate.kind is :loss }
+  }
+
   if @fates_of(entry).last() is some(fate) and fate.kind is :loss { fate.year } else { none }
 }
 
@@ -164,8 +191,21 @@ pub fn Language.has_meant(self, entry: Entry, name: Str) -> Bool {
 
 // Returns the language as it was at the end of a year.
 pub fn Language.as_of(self, year: Year) -> Language {
+  claim result.is_state_of(self, year) and result.has_origin_of(self)
+
   var fates = Map<Int, List<Frozen<Fate>>>()
-  for line, all in @fates { fates[line] = all.filter(fate => fate.year <= year) }
+  for line, all in @fates {
+    invariant every key: Int {
+      if @fates.get(key) is some(had) and not _rest.has(key) {
+        fates.get(key) is some(kept) and identical(kept, had.filter(fate => fate.year <= year))
+      } else {
+        not fates.has(key)
+      }
+    }
+
+    fates[line] = all.filter(fate => fate.year <= year)
+  }
+
   Language {
     ..self,
     fates,
@@ -217,12 +257,14 @@ pub fn Family.branch(edit self, name: Str, parent: Str, year: Year) {
       and source.name() == parent
       and identical(@latest.first_prosody, source.first_prosody)
       and @latest.ancestors == source.ancestors + [source.stage]
-      and identical(@latest.changes, source.changes.filter(change => change.year <= year))
-      and identical(@latest.entries, source.entries.filter(entry => not entry.arrives_after(year)))
+      and @latest.is_state_of(source, year)
   }
 
   // The branch has a name of its own, which is what lines of descent go by, and its own date.
-  claim if succeeds { @latest.stage.name == name and @latest.stage.split == year }
+  claim if succeeds {
+    @latest.stage.name == name and @latest.stage.split == year and @word_year is none
+  }
+
   claim succeeds
     == (every language in old @earlier + [old @latest] { language.stage.name != name }
       and (old self).find(parent) is some(source)
@@ -246,6 +288,7 @@ pub fn Family.add_change(edit self, take change: Change) {
     == (not ((old @latest).stage.split is some(split) and (old change).year <= split)
       and every had in (old @latest).changes { had.year <= (old change).year })
   claim @latest.has_origin_of(old @latest) and identical(@latest.entries, old @latest.entries)
+  claim identical(@latest.fates, old @latest.fates) and @word_year == old @word_year
 
   @latest.check_exists_before(change.year)
   if @latest.changes.last() is some(last) and change.year < last.year {
@@ -269,6 +312,23 @@ pub fn Family.add_entry(edit self, take entry: Entry) {
       and (((old @latest).stage.split is some(split) and year <= split)
         or ((old entry).origin is :coined(_) and old @word_year is some(latest) and year < latest)))
   claim @latest.has_origin_of(old @latest) and identical(@latest.changes, old @latest.changes)
+  claim identical(@latest.fates, old @latest.fates)
+  claim @word_year
+    == if succeeds and (old entry).origin is :coined(_) and (old entry).arrival is not none {
+      (old entry).arrival
+    } else {
+      old @word_year
+    }
+
+  // The language of any earlier year has the words that it had.
+  claim every year: Year {
+    if (old entry).arrives_after(year) {
+      identical(
+        @latest.entries.filter(each => not each.arrives_after(year)),
+        (old @latest).entries.filter(each => not each.arrives_after(year)),
+      )
+    }
+  }
 
   if entry.arrival is some(year) { @latest.check_exists_before(year) }
   if entry.origin is :coined(_) and entry.arrival is some(year) {
@@ -288,6 +348,37 @@ pub fn Family.check_word_year(self, year: Year) {
 pub fn Family.add_fate(edit self, entry: Entry, take fate: Fate) {
   require fate.home == @latest.name()
   require @latest.loss_of(entry) is none
+
+  // It befalls that one word, and leaves all that makes up any word's sounds as it was.
+  claim every each: Entry {
+    if succeeds and each.line == entry.line {
+      identical(@latest.fates_of(each), (old @latest).fates_of(each) + [Frozen.of(old fate)])
+    } else {
+      identical(@latest.fates_of(each), (old @latest).fates_of(each))
+    }
+  }
+
+  claim @latest.has_origin_of(old @latest)
+    and identical(@latest.changes, old @latest.changes)
+    and identical(@latest.entries, old @latest.entries)
+
+  // It's taken exactly if it's after the split and in order of date.
+  claim fails
+    == (((old @latest).stage.split is some(split) and (old fate).year <= split)
+      or (old @word_year is some(latest) and (old fate).year < latest))
+  claim if succeeds { @word_year == (old fate).year }
+
+  // No word's fate in an earlier year changes.
+  claim every year: Year {
+    every each: Entry {
+      if year < (old fate).year {
+        identical(
+          @latest.fates_of(each).filter(had => had.year <= year),
+          (old @latest).fates_of(each).filter(had => had.year <= year),
+        )
+      }
+    }
+  }
 
   @check_word_year(fate.year)
   @word_year = fate.year

@@ -15,6 +15,14 @@ pub fn Lexicon.add(edit self, entry: Frozen<Entry>, meaning: Str) {
 
 // Nothing that's been written of the language's words may be later than `year`, except for loans.
 pub fn Lexicon.find(edit self, language: Language, name: Str, year: Year) -> List<Frozen<Entry>> {
+  // Whatever the index holds, a word that's lost, yet to arrive or means something else isn't
+  // found.
+  claim every entry in result {
+    language.loss_of(entry) is none
+      and not entry.arrives_after(year)
+      and answers_to(language.meaning_of(entry), name)
+  }
+
   for entry in language.entries[@seen..] { @add(entry, language.meaning_of(entry)) }
   @seen = language.entries.size
 

@@ -1,23 +1,85 @@
 // Works out the forms that coined words were made from.
-import ./history { Form, derive }
+import ./history { Form, History, derive }
 import ./languages { Entry, Language, Part, Year }
+import ./rule_notation { Spelling }
 import ./sounds { Inventory }
 import ./words { Word }
 
 // Has a form for each part of a coined word, by that word's line.
 pub type Sources { by_line: Map<Int, List<Frozen<Form>>> }
 
+// Whether the forms that are kept for a coinage, if any are, are those of its parts in its year.
+spec fn Sources.is_true_of(self, entry: Entry, language: Language, inventory: Inventory) -> Bool {
+  forms = @by_line.get(entry.line) else return true
+  entry.origin is :coined(coinage)
+    and entry.arrival is some(year)
+    and forms.size == coinage.parts.size
+    and every index, part in coinage.parts {
+      match part.source {
+        :spelled(spelling) =>
+          forms[index] is :spoken(word) and is_spelled(word, spelling, year, language)
+        :quoted(line) => every named in language.entries {
+          if named.line == line { @gives(named, forms[index], year, language, inventory) }
+        }
+      }
+    }
+}
+
+// Whether a word, run from its own parts through this language's changes, has this form that year.
+spec fn Sources.gives(
+  self,
+  entry: Entry,
+  form: Frozen<Form>,
+  year: Year,
+  language: Language,
+  inventory: Inventory,
+) -> Bool {
+  opaque
+  (entry.origin is :spelled(_) or @by_line.has(entry.line))
+    and derive(language, entry, @parts_of(entry), year, inventory) returns _
+    and identical(form, derive(language, entry, @parts_of(entry), year, inventory).outcome())
+}
+
+spec fn is_spelled(word: Word, spelling: Spelling, year: Year, language: Language) -> Bool {
+  opaque
+  word == Word(
+    spelling.sounds,
+    spelling.stressed,
+    language.prosody_after(language.changes_until(year)),
+  )
+}
+
 // A part is written above the word that it's in. So going down the file, its own parts are always
 // known already, and a chain of coinages is followed only once.
 pub fn Sources.new(language: Language, wanted: [Frozen<Entry>], inventory: Inventory) -> Sources {
+  claim every entry in language.entries { result.is_true_of(entry, language, inventory) }
+
   needed = with_parts(language, wanted)
   var sources = Sources { by_line: Map() }
-  for entry in language.entries {
+  for done, entry in language.entries {
+    invariant every later in language.entries[done..] { not sources.by_line.has(later.line) }
+    invariant every each in language.entries { sources.is_true_of(each, language, inventory) }
+
     :coined(coinage) = entry.origin else continue
     if not needed.has(entry.line) { continue }
     year = entry.arrival else panic("a coinage has a date")
     forms = coinage.parts.map(part => sources.form_in(year, part, language, inventory))
+    spec before = sources
     sources.by_line[entry.line] = forms
+    prove every named: Entry {
+      every form: Frozen<Form> {
+        every date: Year {
+          if before.gives(named, form, date, language, inventory) {
+            sources.gives(named, form, date, language, inventory)
+          }
+        }
+      }
+    }
+
+    prove sources.is_true_of(entry, language, inventory)
+    prove every each in language.entries {
+      if each.line != entry.line { sources.is_true_of(each, language, inventory) }
+    }
   }
 
   sources
@@ -28,6 +90,16 @@ pub fn Sources.parts_of(self, entry: Entry) -> [Frozen<Form>] {
   if entry.origin is :coined(_) { @by_line[entry.line] } else { [] }
 }
 
+pub fn Sources.history(self, language: Language, entry: Entry, inventory: Inventory) -> History {
+  // It starts from the word's own parts, and goes on until the word is lost.
+  claim identical(
+    result,
+    derive(language, entry, @parts_of(entry), language.loss_of(entry), inventory),
+  )
+
+  derive(language, entry, @parts_of(entry), language.loss_of(entry), inventory)
+}
+
 fn Sources.form_in(
   self,
   year: Year,
@@ -35,6 +107,16 @@ fn Sources.form_in(
   language: Language,
   inventory: Inventory,
 ) -> Frozen<Form> {
+  claim if part.source is :spelled(spelling) {
+    result is :spoken(word) and is_spelled(word, spelling, year, language)
+  }
+
+  claim every named in language.entries {
+    if part.source is :quoted(line) and named.line == line {
+      @gives(named, result, year, language, inventory)
+    }
+  }
+
   match part.source {
     :quoted(line) => {
       entry = language.entry_at(line)

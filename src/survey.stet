@@ -1,5 +1,5 @@
 // The languages that the user asked about, with the form that each word ends up with in them.
-import ./history { Form, History, derive }
+import ./history { Form, History }
 import ./languages { Entry, Language }
 import ./sounds { Inventory }
 import ./sources { Sources }
@@ -17,11 +17,12 @@ pub data Column {
 fn Column.new(language: Language, asked: Set<Int>?, inventory: Inventory) -> Column {
   claim identical(result.language, language)
   claim identical(result.entries, language.entries.filter(entry => is_asked(entry, asked)))
+  claim identical(result.sources, Sources(language, result.entries, inventory))
 
   // It has the form that each of their histories ends with, and no other.
   claim every entry in result.entries {
     result.outcomes.get(entry.line) is some(form)
-      and identical(form, result.history(entry, inventory).outcome())
+      and identical(form, result.sources.history(language, entry, inventory).outcome())
   }
 
   claim every line, _ in result.outcomes { result.entries.any(entry => entry.line == line) }
@@ -29,9 +30,13 @@ fn Column.new(language: Language, asked: Set<Int>?, inventory: Inventory) -> Col
   entries = language.entries.filter(entry => is_asked(entry, asked))
   sources = Sources(language, entries, inventory)
   var outcomes = Map<Int, Frozen<Form>>()
-  for entry in entries {
-    history = derive(language, entry, sources.parts_of(entry), language.loss_of(entry), inventory)
-    outcomes[entry.line] = history.outcome()
+  for done, entry in entries {
+    invariant every each in entries[..done] {
+      outcomes.get(each.line) is some(form)
+        and identical(form, sources.history(language, each, inventory).outcome())
+    }
+
+    outcomes[entry.line] = sources.history(language, entry, inventory).outcome()
   }
 
   Column { language, entries, sources, outcomes }
@@ -43,7 +48,7 @@ fn is_asked(entry: Entry, asked: Set<Int>?) -> Bool {
 
 // Histories aren't kept, since they would take far more memory than their outcomes.
 pub fn Column.history(self, entry: Entry, inventory: Inventory) -> History {
-  derive(@language, entry, @sources.parts_of(entry), @language.loss_of(entry), inventory)
+  @sources.history(@language, entry, inventory)
 }
 
 // Returns none if the word stopped or was lost.
