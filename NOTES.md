@@ -1,8 +1,12 @@
 # Notes
 
 ## Open questions about the spec
-- **Should a coined word have a greatest length?** The ticket gives none, so there's none. A chain
-  in which each word is the one before it twice over runs out of memory after some thirty lines.
+- **May a loan name a word of a sister branch?** The ticket allows "another language, written
+  above". But then editing a rule in West would alter a word in East, against rule 2 below and
+  SPEC.md's "sister branches never affect each other". The ticket doesn't lift that rule, and all its
+  cases borrow from an ancestor. So the source has to be an ancestor, and a sister, aunt, niece or
+  cousin is a mistake in the file. Such a loan can still be spelled out. To allow it, rule 2 needs
+  an exception for loans.
 
 ## Rules that must always hold
 1. A borrowed word undergoes only the changes that come after its arrival.
@@ -17,6 +21,9 @@
    and undergoes only later changes.
 8. Coining, shifting or losing a word never alters the sounds of a word that's already there, even
    of its parts, and alters nothing in a sister, a parent or an earlier year.
+9. A loan that names its source starts with exactly the sounds that the word had there in that year,
+   and then undergoes only the borrower's later changes.
+10. Borrowing a word never alters it, or any other word that's already there.
 
 ## Other rules that a user would notice
 - Only the first mistake in a file is reported, by line and column, and nothing else is printed.
@@ -29,9 +36,13 @@
 - Brackets inside a result's list narrow it, so `{a i} > {a[long] e}` is refused.
 - Within a year, changes come first. Then come loans, coinages, shifts and losses, in the order
   written, and then splits.
-- A loan is always spelled out, and can't name another language as its source.
+- A loan sees its source as it is at the very end of the year. So it finds a word that arrived or
+  took on the meaning in that year, and not one that was lost in it.
+- If a sound's symbol begins with `"`, a loan that can be read as spelled out is read so.
+- A coined word has no greatest length.
 - Only the problems of the languages and words that were asked for are reported. A coined word has
-  the problems of all its parts that had stopped by then, and none that they meet later.
+  the problems of all its parts that had stopped by then, and none that they meet later. So
+  has a loan, of the word that it names.
 - A message about stopped words calls each by its first meaning.
 - A `repeat` hasn't settled if it's still changing a word after as many further passes as the word
   had sounds plus 100, or has added more sounds than that.
@@ -56,7 +67,7 @@
 - If the language that lost a word isn't shown, each later branch that is shown lists the word's
   history in its ancestors, up to the loss.
 - A quoted name ends at the next `"`, so it can't have one inside it.
-- If a marked part's word has no stress, the stress rule places the new word's. A mark in a part
+- If a marked part or source has no stress, the stress rule places the new word's. A mark in a part
   that's spelled out needs a nucleus after it in that same part.
 - A table's cell adds a meaning that differs from the first in any way, even just in case. It does
   so after a `?` too.
