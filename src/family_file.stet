@@ -2,8 +2,9 @@
 import bitset { BitSet }
 import scan { ParseError, Scanner }
 import unicode
+import ./glossary { Glossary }
 import ./languages {
-  Action, Change, Coinage, Entry, Family, Fate, Language, Part, PartSource, Refusal, Year,
+  Action, Change, Coinage, Entry, Family, Fate, Language, Loan, Part, PartSource, Refusal, Year,
 }
 import ./lexicon { Lexicon }
 import ./notation { Names, read_name, token_start }
@@ -34,12 +35,14 @@ pub fn read_family(text: Str) -> FamilyFile {
 }
 
 // `prosody` is the one that the family starts with, and `lexicon` is of its latest language.
+// `glossaries` has one for each language that a loan has named so far.
 type Reader {
   names: Names = Names {},
   prosody: Prosody = Prosody { nuclei: BitSet(), onsets: [] },
   seen: Set<Keyword> = Set(),
   family: Family? = none,
   lexicon: Lexicon = Lexicon(),
+  glossaries: Map<Text, Glossary> = Map(),
 }
 
 type Keyword =
@@ -76,6 +79,7 @@ fn Reader.read_statement(edit self, edit line: Scanner, number: Int) {
       @names,
       edit family,
       edit @lexicon,
+      edit @glossaries,
       keyword,
       edit line,
       number,
@@ -168,6 +172,7 @@ fn read_event(
   names: Names,
   edit family: Family,
   edit lexicon: Lexicon,
+  edit glossaries: Map<Text, Glossary>,
   keyword: Keyword,
   edit line: Scanner,
   number: Int,
@@ -188,7 +193,16 @@ fn read_event(
 
       family.add_entry(read_entry(names, family, none, edit line, number))
     }
-    :borrow => family.add_entry(read_entry(names, family, read_year(edit line), edit line, number))
+    :borrow => {
+      year = read_year(edit line)
+      entry = if is_named_loan(names, family.latest, line) {
+        read_loan(family, edit glossaries, year, edit line, number)
+      } else {
+        read_entry(names, family, year, edit line, number)
+      }
+
+      family.add_entry(entry)
+    }
     :coin => {
       year = read_word_year(family, edit line)
       coinage = read_coinage(names, family.latest, edit lexicon, year, edit line)
@@ -236,6 +250,60 @@ fn read_entry(
   Entry { line: number, meaning, origin: :spelled(spelling), home: family.latest.name(), arrival }
 }
 
+// A sound's symbol may begin with a quote too, so this first tries the loan as one that's spelled
+// out.
+fn is_named_loan(names: Names, language: Language, line: Scanner) -> Bool {
+  var ahead = scan.new(line.rest.trim_start())
+  _ = eat_mark_before_quote(edit ahead)
+  if ahead.peek() != '"' { return false }
+  _ = read_spelling(names, language.prosody_after(0), edit ahead) catch _ { return true }
+  not ahead.eat_token(":")
+}
+
+// Reads `ˈ"stone" from Old: gem`.
+fn read_loan(
+  family: Family,
+  edit glossaries: Map<Text, Glossary>,
+  year: Year,
+  edit line: Scanner,
+  number: Int,
+) -> Entry {
+  family.latest.check_exists_before(year)
+  _ = line.skip_to_token()
+  is_marked = eat_mark_before_quote(edit line)
+  start = line.offset()
+  name = read_quoted_name(edit line)
+  expect_word(edit line, "from")
+  source = read_source(family, edit line)
+  found = glossaries.get_or_insert_by(source.name(), () => Glossary(source)).find(name, year)
+  named = only_word(found, "of {source.name()}", name, year, line, start)
+  loan = Loan { source: source.name(), line: named.line, name, is_marked }
+  meaning = read_meaning(edit line)
+  Entry {
+    line: number,
+    meaning,
+    origin: :borrowed(loan),
+    home: family.latest.name(),
+    arrival: year,
+  }
+}
+
+// Only an ancestor will do, since a rule in any other language would then reach a sister branch.
+fn read_source(family: Family, edit line: Scanner) -> read Language {
+  start = token_start(edit line)
+  name = read_name(edit line, "the source language's name")
+  source = family.earlier.first_where(language => language.name() == name)
+    else fail line.error_at(start, "the source has to be another language, above this line")
+  if not family.latest.descends_from(name) {
+    fail line.error_at(
+      start,
+      "{name} isn't an ancestor of {family.latest.name()}, and sister branches never affect each other, so spell this loan out",
+    )
+  }
+
+  source
+}
+
 // Reads `ˈ"sun" + "stone" + ni`.
 fn read_coinage(
   names: Names,
@@ -247,8 +315,7 @@ fn read_coinage(
   var parts = List<Part>(), marked: Size? = none
   while parts.is_empty() or line.eat_token("+") {
     start = token_start(edit line)
-    marks_word = (line.rest.starts_with(`ˈ"`) and line.eat("ˈ"))
-      or (line.rest.starts_with(`'"`) and line.eat("'"))
+    marks_word = eat_mark_before_quote(edit line)
     source: PartSource = if line.peek() == '"' {
       :quoted(read_quoted(language, edit lexicon, year, edit line).line)
     } else {
@@ -264,6 +331,10 @@ fn read_coinage(
   }
 
   Coinage { parts, marked }
+}
+
+fn eat_mark_before_quote(edit line: Scanner) -> Bool {
+  (line.rest.starts_with(`ˈ"`) and line.eat("ˈ")) or (line.rest.starts_with(`'"`) and line.eat("'"))
 }
 
 // Reads `: father`.
@@ -289,16 +360,31 @@ fn read_quoted(
   edit line: Scanner,
 ) -> Frozen<Entry> {
   start = token_start(edit line)
+  name = read_quoted_name(edit line)
+  only_word(lexicon.find(language, name, year), "above this line", name, year, line, start)
+}
+
+fn read_quoted_name(edit line: Scanner) -> Text {
   if not line.eat("\"") {
     fail line.error("expected a word's meaning in quotes, as in \"sun\"")
   }
 
   name = Text(line.eat_until('"'))
   if not line.eat("\"") { fail line.error("expected `\"`") }
+  name
+}
 
-  found = lexicon.find(language, name, year)
+// Fails unless the name at `start` found just one word. `among` says which words it looked at.
+fn only_word(
+  found: [Frozen<Entry>],
+  among: Str,
+  name: Str,
+  year: Year,
+  line: Scanner,
+  start: Size,
+) -> Frozen<Entry> {
   if found.is_empty() {
-    fail line.error_at(start, "no word above this line means \"{name}\" in {year}")
+    fail line.error_at(start, "no word {among} means \"{name}\" in {year}")
   }
 
   if found.size > 1 {

@@ -164,3 +164,59 @@ test "a mistake in a coinage is reported" {
 test "only a coinage has parts" {
   expect mistake_in_branch("borrow 400 pa+ta: x") == "expected a sound"
 }
+
+// Returns what's wrong with some lines of West, which splits from Old in 10. The first is line 8.
+fn mistake_in_west(lines: Str) -> Text {
+  mistake_below_stone("borrow 30 a: rock\nlanguage West from Old at 10\n{lines}")
+}
+
+test "a mistake in a loan that names its source is reported" {
+  expect mistake_in_west(`borrow 10 "moon" from Old: x`).starts_with("8:1: this date is too early")
+  expect mistake_in_west(`borrow 20 "stone from Old: x`) == "8:29: expected `\"`"
+  expect mistake_in_west(each(`borrow 20 "stone": x`, `borrow 20 "stone" + a from Old: x`))
+    .ends_with(": expected `from`")
+  expect mistake_in_west(`borrow 20 "stone" from: x`) == "8:23: expected the source language's name"
+  expect mistake_in_west(`borrow 20 "stone" from Old:`) == "8:28: expected the word's meaning"
+  expect mistake_in_west("borrow 20 a from Old: x").starts_with("8:13: ")
+}
+
+test "a loan's name has to find one of the source's words" {
+  expect mistake_in_west(`borrow 29 "rock" from Old: x`) == ""
+  expect mistake_in_west(`borrow 30 ˈ"rock" from Old: x`)
+    == `8:12: several words mean "rock" in 30, such as those of lines 5 and 6`
+  expect mistake_in_west("shift 15 \"stone\": seed\nborrow 20 \"seed\" from Old: x")
+    == `9:11: no word of Old means "seed" in 20`
+}
+
+test "a loan's source is another language, above it" {
+  source = each("West", "Cape", "old")
+  expect mistake_in_west("borrow 20 \"stone\" from {source}: x\nlanguage Cape from West at 10")
+    == "8:24: the source has to be another language, above this line"
+}
+
+test "a loan can't name a word of a sister branch, at any remove" {
+  tree = "language Cape from West at 10\nlanguage East from Old at 10"
+  source = each("West", "Cape")
+  expect mistake_in_west("{tree}\nborrow 20 \"stone\" from {source}: x")
+    .starts_with("10:24: {source} isn't an ancestor of East, and sister branches never affect")
+  expect mistake_in_west(
+    "{tree}\nlanguage Hill from East at 10\nborrow 20 \"stone\" from {source}: x"
+  ).starts_with("11:24: {source} isn't an ancestor of Hill")
+}
+
+test "a loan that's spelled out may still begin with a sound whose symbol is a quote" {
+  file = read_family("""
+    feature v
+    sound a: [v]
+    sound ": []
+    nucleus: a
+    language Old
+    word a: a
+    language West from Old at 1
+    borrow 2 "a: x" from Old: y
+    borrow 2 ˈ"a" : y
+    borrow 2 "a" from Old: y
+    """)
+  expect file.family.latest.entries.map(entry => entry.origin is :borrowed(_))
+    == [false, false, false, true]
+}

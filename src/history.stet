@@ -23,7 +23,8 @@ pub fn History.outcome(self) -> Frozen<Form> { @forms[@forms.size - 1] }
 pub fn History.after(self, count: Size) -> read Form? { (try @forms.get(count - @missed)).value }
 
 // Follows a word to the end of the year `until`, if there is one, which is not before it arrives.
-// If it's a coinage, `parts` has the form that each of its parts had at the time.
+// If it's a coinage, `parts` has the form that each of its parts had at the time. A loan that
+// names its source has that word as its one part.
 pub fn derive(
   language: Language,
   entry: Entry,
@@ -134,6 +135,7 @@ fn first_form(origin: Origin, parts: [Frozen<Form>], prosody: Prosody) -> Form {
   match origin {
     :spelled(spelling) => :spoken(Word(spelling.sounds, spelling.stressed, prosody))
     :coined(coinage) => join(parts, coinage.marked, prosody)
+    :borrowed(loan) => join(parts, if loan.is_marked { 0 } else { none }, prosody)
   }
 }
 

@@ -4,7 +4,7 @@ import ./survey { Survey }
 // Describes each group in a family of one language.
 fn groups(lines: Str) -> List<Text> {
   file = samples.family("language Old\n{lines}")
-  survey = Survey(file.inventory, file.family.languages())
+  survey = Survey(file.inventory, file.family, file.family.languages())
   find_homophones(survey.columns[0], file.inventory).map(group => {
     cause = match group.cause {
       :always_alike => "always"

@@ -1,5 +1,5 @@
-// The family tree. A language holds its own copy of all that it inherited, so running it never
-// involves another language.
+// The family tree. A language holds its own copy of all that it inherited, so running it only
+// involves another language if a loan names an ancestor's word.
 //
 // Within one year, changes come first, then all that happens to single words, and then splits.
 import unicode
@@ -15,7 +15,15 @@ pub data Part { written: Text, source: PartSource }
 
 // `marked` is the index of the part that has a stress mark.
 pub data Coinage { parts: List<Part>, marked: Size? }
-pub type Origin = spelled(Spelling) | coined(Coinage)
+
+pub fn Coinage.quoted_lines(self) -> List<Int> {
+  @parts.filter_map(part => if part.source is :quoted(line) { line } else { none })
+}
+
+// Names the word on `line`, in the language `source`. `name` is what was written between the
+// quotes.
+pub data Loan { source: Text, line: Int, name: Text, is_marked: Bool }
+pub type Origin = spelled(Spelling) | coined(Coinage) | borrowed(Loan)
 
 // A word of the vocabulary, as it entered the language named `home`, with its first meaning. Only a
 // loan or a coinage has an `arrival`. Its line in the file tells it apart from other words.
@@ -132,6 +140,10 @@ spec fn Language.is_state_of(self, other: Language, year: Year) -> Bool {
 
 pub fn Language.name(self) -> Str { @stage.name }
 
+pub fn Language.descends_from(self, name: Str) -> Bool {
+  @ancestors.any(stage => stage.name == name)
+}
+
 pub fn Language.exists_in(self, year: Year) -> Bool {
   not (@stage.split is some(split) and year < split)
 }
@@ -219,7 +231,7 @@ fn Language.branch(self, name: Str, year: Year) -> Language {
   Language { ..@as_of(year), stage: Stage { name, split: year }, ancestors: @ancestors + [@stage] }
 }
 
-fn Language.check_exists_before(self, year: Year) {
+pub fn Language.check_exists_before(self, year: Year) {
   if @stage.split is some(split) and year <= split { fail Refusal.too_early(split) }
 }
 
@@ -300,6 +312,7 @@ pub fn Family.add_change(edit self, take change: Change) {
 
 pub fn Family.add_entry(edit self, take entry: Entry) {
   require entry.home == @latest.name()
+  require not (entry.origin is :borrowed(loan) and not @latest.descends_from(loan.source))
   require not (@latest.entries.last() is some(last) and last.line >= entry.line)
   claim if succeeds {
     identical(@latest.entries, old @latest.entries + [Frozen.of(old entry)])

@@ -65,10 +65,10 @@ fn load_survey(options: Options) -> Survey {
 
   languages = choose_languages(file.family, options)
   if options.view is some(:history(meanings)) and not meanings.is_empty() {
-    return Survey(file.inventory, languages, choose_words(languages, meanings))
+    return Survey(file.inventory, file.family, languages, choose_words(languages, meanings))
   }
 
-  Survey(file.inventory, languages)
+  Survey(file.inventory, file.family, languages)
 }
 
 fn print_histories(survey: Survey, print: fn([u8]) fails io.Error) {

@@ -16,7 +16,7 @@ pub fn cognate_table(survey: Survey) -> Text {
     var row: List<Text> = [entry.meaning]
     for column in survey.columns { row.push(cell(column, entry, survey.inventory)) }
     if entry.arrival is some(year) {
-      row.push("{how_it_came(entry.origin)} by {entry.home} in {year}")
+      row.push("{how_it_came(entry.origin)} by {entry.home}{from_where(entry.origin)} in {year}")
     }
 
     rows.push(row)
@@ -27,8 +27,13 @@ pub fn cognate_table(survey: Survey) -> Text {
 
 // This is only for a word that has a date.
 table how_it_came(origin: Origin) -> Str {
-  :spelled(_) => "borrowed"
-  :coined(_)  => "coined"
+  :spelled(_) or :borrowed(_) => "borrowed"
+  :coined(_)                  => "coined"
+}
+
+table from_where(origin: Origin) -> Text {
+  :borrowed(loan) => " from {loan.source}"
+  else            => ""
 }
 
 fn cell(column: Column, entry: Entry, inventory: Inventory) -> Text {
@@ -101,6 +106,11 @@ fn history_rows(survey: Survey, column: Column, entry: Entry) -> List<List<Text>
 }
 
 fn describe_origin(column: Column, entry: Entry, inventory: Inventory) -> Text {
+  if entry.origin is :borrowed(loan) {
+    form = column.sources.parts_of(entry)[0]
+    return "borrowed from {loan.source} {form.spell(inventory)} \"{loan.name}\""
+  }
+
   :coined(coinage) = entry.origin else return if entry.arrival is none { "" } else { "borrowed" }
   var parts = List<Text>()
   for index, form in column.sources.parts_of(entry) {

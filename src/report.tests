@@ -145,7 +145,7 @@ fn bare(spelled: Str) -> Text { spelled.replace("ˈ", "").replace(".", "").repla
 
 test "the table and the histories agree with the model" (model: ModelFamily) {
   file = samples.family(model.file())
-  survey = Survey(file.inventory, file.family.languages())
+  survey = Survey(file.inventory, file.family, file.family.languages())
   rows = cognate_table(survey).lines()[1..].map(row => row.words().map(cell => Text(cell)))
   words = model.all_words()
   expect rows.size == words.size
@@ -171,12 +171,12 @@ test "the table and the histories agree with the model" (model: ModelFamily) {
 test "a message names the first few words that stopped" {
   words = List.filled_by(7, index => "word fa: w{index}\n").join("")
   file = samples.family("language Old\n{words}change 1: f > [voiced]")
-  messages = problem_messages(Survey(file.inventory, file.family.languages()))
+  messages = problem_messages(Survey(file.inventory, file.family, file.family.languages()))
   expect messages.size == 1 and messages[0].ends_with(`"w3", "w4" and 2 more`)
 }
 
 test "words that no change brought together are told apart from those that one did" {
   file = samples.family("language Old\nword pa: a\nword pa: b\nword ti: c\nborrow 1 ti: d")
-  expect homophone_lists(Survey(file.inventory, file.family.languages()))
+  expect homophone_lists(Survey(file.inventory, file.family, file.family.languages()))
     == "Old\n  ˈpa  a = b, from the start\n  ˈti  c = d, since \"d\" was borrowed\n"
 }

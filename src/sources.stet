@@ -1,12 +1,16 @@
-// Works out the forms that coined words were made from.
+// Works out the forms that words were coined or borrowed from.
 import ./history { Form, History, derive }
-import ./languages { Entry, Language, Part, Year }
+import ./languages { Entry, Language, Loan, Part, Year }
 import ./rule_notation { Spelling }
 import ./sounds { Inventory }
 import ./words { Word }
 
-// Has a form for each part of a coined word, by that word's line.
+// Has a form for each part of a coined word, by that word's line. A loan that names its source has
+// that word as its one part.
 pub type Sources { by_line: Map<Int, List<Frozen<Form>>> }
+
+// A language that words are borrowed from, with what those words were made from in turn.
+pub data Lender { language: Language, sources: Sources }
 
 // Whether the forms that are kept for a coinage, if any are, are those of its parts in its year.
 spec fn Sources.is_true_of(self, entry: Entry, language: Language, inventory: Inventory) -> Bool {
@@ -51,7 +55,12 @@ spec fn is_spelled(word: Word, spelling: Spelling, year: Year, language: Languag
 
 // A part is written above the word that it's in. So going down the file, its own parts are always
 // known already, and a chain of coinages is followed only once.
-pub fn Sources.new(language: Language, wanted: [Frozen<Entry>], inventory: Inventory) -> Sources {
+pub fn Sources.new(
+  language: Language,
+  wanted: [Frozen<Entry>],
+  lenders: [Lender],
+  inventory: Inventory,
+) -> Sources {
   claim every entry in language.entries { result.is_true_of(entry, language, inventory) }
 
   needed = with_parts(language, wanted)
@@ -60,10 +69,15 @@ pub fn Sources.new(language: Language, wanted: [Frozen<Entry>], inventory: Inven
     invariant every later in language.entries[done..] { not sources.by_line.has(later.line) }
     invariant every each in language.entries { sources.is_true_of(each, language, inventory) }
 
-    :coined(coinage) = entry.origin else continue
+    year = entry.arrival else continue
     if not needed.has(entry.line) { continue }
-    year = entry.arrival else panic("a coinage has a date")
-    forms = coinage.parts.map(part => sources.form_in(year, part, language, inventory))
+    forms: List<Frozen<Form>> = match entry.origin {
+      :spelled(_) => continue
+      :coined(coinage) =>
+        coinage.parts.map(part => sources.form_in(year, part, language, inventory))
+      :borrowed(loan) => [form_lent(year, loan, lenders, inventory)]
+    }
+
     spec before = sources
     sources.by_line[entry.line] = forms
     prove every named: Entry {
@@ -87,7 +101,7 @@ pub fn Sources.new(language: Language, wanted: [Frozen<Entry>], inventory: Inven
 
 // The word has to be one that was wanted, or that such a word was made from.
 pub fn Sources.parts_of(self, entry: Entry) -> [Frozen<Form>] {
-  if entry.origin is :coined(_) { @by_line[entry.line] } else { [] }
+  if entry.origin is :spelled(_) { [] } else { @by_line[entry.line] }
 }
 
 pub fn Sources.history(self, language: Language, entry: Entry, inventory: Inventory) -> History {
@@ -118,10 +132,7 @@ fn Sources.form_in(
   }
 
   match part.source {
-    :quoted(line) => {
-      entry = language.entry_at(line)
-      derive(language, entry, @parts_of(entry), year, inventory).outcome()
-    }
+    :quoted(line) => @form_at(line, year, language, inventory)
     :spelled(spelling) => {
       prosody = language.prosody_after(language.changes_until(year))
       Frozen.of(Form.spoken(Word(spelling.sounds, spelling.stressed, prosody)))
@@ -129,14 +140,30 @@ fn Sources.form_in(
   }
 }
 
-// Returns the lines of the wanted words, and of all that they were made from.
+fn form_lent(year: Year, loan: Loan, lenders: [Lender], inventory: Inventory) -> Frozen<Form> {
+  lender = lenders.first_where(each => each.language.name() == loan.source)
+    else panic("each loan that's needed has its lender")
+  lender.sources.form_at(loan.line, year, lender.language, inventory)
+}
+
+// Returns the form that the word on a line has at the end of a year.
+fn Sources.form_at(
+  self,
+  line: Int,
+  year: Year,
+  language: Language,
+  inventory: Inventory,
+) -> Frozen<Form> {
+  entry = language.entry_at(line)
+  derive(language, entry, @parts_of(entry), year, inventory).outcome()
+}
+
+// Returns the lines of the wanted words, and of all that they were coined from.
 fn with_parts(language: Language, wanted: [Frozen<Entry>]) -> Set<Int> {
   var lines = Set.of(wanted.map(entry => entry.line))
   for entry in reverse language.entries {
     if entry.origin is :coined(coinage) and lines.has(entry.line) {
-      for part in coinage.parts {
-        if part.source is :quoted(line) { lines.add(line) }
-      }
+      lines.extend(coinage.quoted_lines())
     }
   }
 

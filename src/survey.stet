@@ -1,8 +1,9 @@
 // The languages that the user asked about, with the form that each word ends up with in them.
 import ./history { Form, History }
-import ./languages { Entry, Language }
+import ./languages { Entry, Family, Language }
+import ./lenders { find_lenders }
 import ./sounds { Inventory }
-import ./sources { Sources }
+import ./sources { Lender, Sources }
 import ./words { Word }
 
 // `entries` has the words that were asked for, and `outcomes` is keyed by their lines. A word
@@ -14,10 +15,15 @@ pub data Column {
   outcomes: Map<Int, Frozen<Form>>,
 }
 
-fn Column.new(language: Language, asked: Set<Int>?, inventory: Inventory) -> Column {
+fn Column.new(
+  language: Language,
+  asked: Set<Int>?,
+  lenders: [Lender],
+  inventory: Inventory,
+) -> Column {
   claim identical(result.language, language)
   claim identical(result.entries, language.entries.filter(entry => is_asked(entry, asked)))
-  claim identical(result.sources, Sources(language, result.entries, inventory))
+  claim identical(result.sources, Sources(language, result.entries, lenders, inventory))
 
   // It has the form that each of their histories ends with, and no other.
   claim every entry in result.entries {
@@ -28,7 +34,7 @@ fn Column.new(language: Language, asked: Set<Int>?, inventory: Inventory) -> Col
   claim every line, _ in result.outcomes { result.entries.any(entry => entry.line == line) }
 
   entries = language.entries.filter(entry => is_asked(entry, asked))
-  sources = Sources(language, entries, inventory)
+  sources = Sources(language, entries, lenders, inventory)
   var outcomes = Map<Int, Frozen<Form>>()
   for done, entry in entries {
     invariant every each in entries[..done] {
@@ -64,21 +70,33 @@ pub fn Column.word_for(self, entry: Entry) -> Word? {
 // `entries` has each word that's in any of the columns, in the file's order.
 pub data Survey { inventory: Inventory, columns: List<Column>, entries: List<Frozen<Entry>> }
 
-// `asked` has the lines of the words to run, unless that's all of them.
+// `languages` are those of the family to show. `asked` has the lines of the words to run, unless
+// that's all of them.
 pub fn Survey.new(
   take inventory: Inventory,
+  family: Family,
   languages: [Language],
   asked: Set<Int>? = none,
 ) -> Survey {
   claim result.columns.size == languages.size
   claim every index, column in result.columns {
-    identical(column, Column(languages[index], asked, result.inventory))
+    identical(
+      column,
+      Column(
+        languages[index],
+        asked,
+        find_lenders(family, result.entries, result.inventory),
+        result.inventory,
+      ),
+    )
   }
 
-  columns = languages.map(language => Column(language, asked, inventory))
-  var entries = columns.flat_map(column => column.entries)
+  var entries =
+    languages.flat_map(language => language.entries.filter(entry => is_asked(entry, asked)))
   entries.sort_by(entry => entry.line)
   entries.dedup_by(entry => entry.line)
+  lenders = find_lenders(family, entries, inventory)
+  columns = languages.map(language => Column(language, asked, lenders, inventory))
   Survey { inventory, columns, entries }
 }
 

@@ -1,0 +1,41 @@
+// Finds the languages that words are borrowed from, whether or not they're shown.
+import ./languages { Entry, Family, Language }
+import ./sounds { Inventory }
+import ./sources { Lender, Sources }
+
+// A source is written above its borrower. So going down the file, a lender's own lenders are always
+// known already, and each is worked out only once.
+pub fn find_lenders(family: Family, wanted: [Frozen<Entry>], inventory: Inventory) -> List<Lender> {
+  var trail = Trail { needed: Set.of(wanted.map(entry => entry.line)) }
+  trail.follow(family.latest)
+  for language in reverse family.earlier { trail.follow(language) }
+
+  var lenders = List<Lender>()
+  for language in family.earlier {
+    lines = trail.lent.get(language.name()) else continue
+    sources = Sources(language, lines.map(line => language.entry_at(line)), lenders, inventory)
+    lenders.push(Lender { language, sources })
+  }
+
+  lenders
+}
+
+// Leads up the file from the wanted words to all that they were made from, which are `needed` too.
+// `lent` has the lines of those that are borrowed, by their source.
+type Trail { needed: Set<Int>, lent: Map<Text, List<Int>> = Map() }
+
+// Goes through the words that are written under one language, which come after those it inherited.
+fn Trail.follow(edit self, language: Language) {
+  for entry in reverse language.entries {
+    if entry.home != language.name() { return }
+    if not @needed.has(entry.line) { continue }
+    match entry.origin {
+      :spelled(_) => {}
+      :coined(coinage) => @needed.extend(coinage.quoted_lines())
+      :borrowed(loan) => {
+        @needed.add(loan.line)
+        @lent.get_or_insert(loan.source, []).push(loan.line)
+      }
+    }
+  }
+}
