@@ -154,16 +154,16 @@ test "with no command, all three reports are printed" with scenarios {
   })
 }
 
-fn compare_with_model(seed: u64, has_turns: Bool = false) {
+fn compare_with_model(seed: u64, has_turns: Bool = false, has_sources: Bool = false) {
   var rng = random.new(seed)
-  family = draw_family(edit rng, has_turns)
+  family = draw_family(edit rng, has_turns, has_sources)
   request = family.draw_request(edit rng)
   scenarios.run(main, autostart: false, files: [("family", family.file)], () => {
     run = run_command(request.arguments())
     if family.mistake is some(mistake) {
       expect run.exit_code == 2 and run.stdout == ""
       expect run.stderr.starts_with("centuries: family:{mistake.line}:")
-      expect run.stderr.contains(if mistake.is_ambiguous { "several words" } else { "no word" })
+      expect run.stderr.contains(mistake.says)
     } else {
       (stdout, stderr, exit_code) = family.output(request)
       expect run == CommandResult { exit_code, stdout, stderr }
@@ -179,6 +179,11 @@ test "all that's printed agrees with the model" (seed: u64) with scenarios {
 test "the model agrees when words are coined, shifted and lost" (seed: u64) with scenarios {
   set_time_limit(5m)
   compare_with_model(seed, has_turns: true)
+}
+
+test "the model agrees when loans name their source" (seed: u64) with scenarios {
+  set_time_limit(5m)
+  compare_with_model(seed, has_turns: true, has_sources: true)
 }
 
 // This seed draws a repeat that grows its words under several starred terms.

@@ -9,10 +9,14 @@ type Action = rule(Rule) | stress(Text) | onsets(Onsets)
 
 type Part = quoted(name: Text, is_marked: Bool) | spelled(Spoken)
 
+// The word that a loan names.
+data Source { language: Int, name: Text, is_marked: Bool }
+
 // Only the ancestor's own words have no year.
 type Event =
   | word(year: Int?, Spoken, meaning: Text)
   | change(year: Int, Action, title: Text)
+  | loan(year: Int, Source, meaning: Text)
   | coin(year: Int, List<Part>, meaning: Text)
   | shift(year: Int, name: Text, meaning: Text)
   | lose(year: Int, name: Text)
@@ -23,8 +27,8 @@ data Line { number: Int, language: Int, event: Event }
 // Language 0 is the ancestor, whose `parent` and `split` mean nothing.
 data Branch { parent: Int, split: Int }
 
-// A name that finds no word, or several.
-pub data Mistake { line: Int, is_ambiguous: Bool }
+// A name that finds no word or several, or a source that won't do. `says` is part of the message.
+pub data Mistake { line: Int, says: Text }
 
 pub type Family {
   settings: Settings,
@@ -65,6 +69,7 @@ table written(event: Event) -> Text {
   :word(none, word, meaning)       => "word {word.written()}: {meaning}"
   :word(some(year), word, meaning) => "borrow {year} {word.written()}: {meaning}"
   :change(year, action, title)     => "{keyword(action)} {year} {title}: {action.written()}"
+  :loan(year, source, meaning)     => "borrow {year} {written_part(:quoted(source.name, source.is_marked))} from L{source.language}: {meaning}"
   :coin(year, parts, meaning)      => "coin {year} {parts.map(part => written_part(part)).join(" + ")}: {meaning}"
   :shift(year, name, meaning)      => "shift {year} \"{name}\": {meaning}"
   :lose(year, name)                => "lose {year} \"{name}\""
@@ -106,7 +111,8 @@ fn has_name(meaning: Str, name: Str) -> Bool {
 fn Snapshot.named(self, name: Str, line: Int) -> Int {
   found = @meanings.keys()
     .filter(key => key < line and not @lost.has(key) and has_name(@meanings[key], name))
-  [only] = found else fail Mistake { line, is_ambiguous: not found.is_empty() }
+  [only] = found
+    else fail Mistake { line, says: if found.is_empty() { "no word" } else { "several words" } }
   only
 }
 
@@ -135,12 +141,48 @@ fn Snapshot.coin(self, parts: [Part], line: Int, settings: Settings) -> (Form, T
   (form, "coined from {told.join(" + ")}")
 }
 
+// Returns the form of the word that a loan names, by running the source afresh to the year's end.
+fn Family.look_up(self, source: Source, year: Int, line: Line) -> Form {
+  if source.language >= line.language {
+    fail Mistake { line: line.number, says: "another language" }
+  }
+
+  if not @line_of_descent(line.language).has(source.language) {
+    fail Mistake { line: line.number, says: "sister branches" }
+  }
+
+  chronicle = @chronicle(source.language, year)
+  then = chronicle[chronicle.size - 1]
+  then.forms[then.named(source.name, line.number)]
+}
+
 // Returns whether the line is one that acts on a single word in this year.
-fn Snapshot.take_turn(edit self, line: Line, year: Int, settings: Settings) -> Bool {
+fn Snapshot.take_turn(
+  edit self,
+  line: Line,
+  year: Int,
+  settings: Settings,
+  family: Family,
+) -> Bool {
   match line.event {
     :word(some(date), word, meaning) if date == year => {
       @add(line.number, pronounced(word, settings), meaning)
       @step = "borrowed"
+      @since = "was borrowed"
+    }
+    :loan(date, source, meaning) if date == year => {
+      there = family.look_up(source, year, line)
+      here = if there is :spoken(word, _) {
+        pronounced(
+          Spoken { ..word, stress: if source.is_marked { word.stress } else { none } },
+          settings,
+        )
+      } else {
+        there
+      }
+
+      @add(line.number, here, meaning)
+      @step = "borrowed from L{source.language} {there.spelled()} \"{source.name}\""
       @since = "was borrowed"
     }
     :coin(date, parts, meaning) if date == year => {
@@ -207,7 +249,7 @@ fn Family.chronicle(self, language: Int, until: Int) -> List<Snapshot> {
     }
 
     for line in own {
-      if now.take_turn(line, year, settings) { all.push(now) }
+      if now.take_turn(line, year, settings, self) { all.push(now) }
     }
 
     for heir in @line_of_descent(language)[1..] {
@@ -372,6 +414,8 @@ pub fn Family.output(self, request: Request) -> (Text, Text, u8) {
     (meaning, note): (Text, List<Text>) = match line.event {
       :word(none, _, meaning) => (meaning, [])
       :word(some(year), _, meaning) => (meaning, ["borrowed by L{line.language} in {year}"])
+      :loan(year, source, meaning) =>
+        (meaning, ["borrowed by L{line.language} from L{source.language} in {year}"])
       :coin(year, _, meaning) => (meaning, ["coined by L{line.language} in {year}"])
       else => continue
     }
@@ -482,17 +526,36 @@ fn Family.write_turn(edit self, edit rng: Rng, year: Int, stock: [Spoken]) {
   kind = rng.below(5)
   for _ in 0..12 {
     event = draw_turn(edit rng, kind, year, stock)
-    mistake = @mistake_in(event)
-    if mistake is none or rng.chance(0.003) {
-      @mistake = mistake
-      @write(event)
-      return
-    }
+    if @try_to_write(edit rng, event) { return }
   }
 }
 
-// With `has_turns`, words are also coined, shifted and lost, anywhere among the other lines.
-pub fn draw_family(edit rng: Rng, has_turns: Bool) -> Family {
+// Does the same for a loan that names its source. Its date is in no order, and a source that it
+// tries may be any language, even one that's below it.
+fn Family.write_loan(edit self, edit rng: Rng, after: Int) {
+  for _ in 0..20 {
+    source = Source {
+      language: rng.below(@branches.size + 1),
+      name: draw_name(edit rng),
+      is_marked: rng.chance(0.4),
+    }
+
+    event = Event.loan(after + 1 + rng.below(7), source, "w{rng.below(12)}")
+    if @try_to_write(edit rng, event) { return }
+  }
+}
+
+fn Family.try_to_write(edit self, edit rng: Rng, event: Event) -> Bool {
+  mistake = @mistake_in(event)
+  if mistake is not none and not rng.chance(0.003) { return false }
+  @mistake = mistake
+  @write(event)
+  true
+}
+
+// With `has_turns`, words are also coined, shifted and lost, anywhere among the other lines. With
+// `has_sources`, branches also have loans that name their source.
+pub fn draw_family(edit rng: Rng, has_turns: Bool, has_sources: Bool) -> Family {
   settings = draw_settings(edit rng)
   stock = List.filled_by(3, _ => draw_word(edit rng, 4))
   var family = Family { settings, branches: [], lines: [], file: settings.header(), mistake: none }
@@ -512,6 +575,10 @@ pub fn draw_family(edit rng: Rng, has_turns: Bool) -> Family {
     var year = split + 1
     for event in draw_events(edit rng, split, own_words, stock) {
       family.write(event)
+      if has_sources and language > 0 and family.mistake is none and rng.chance(0.5) {
+        family.write_loan(edit rng, split)
+      }
+
       while has_turns and family.mistake is none and rng.chance(0.45) {
         if year < split + 6 and rng.chance(0.5) { year += 1 }
         family.write_turn(edit rng, year, stock)
