@@ -68,6 +68,34 @@ pub fn derive(
     )
   }
 
+  // A loan that names its source starts as a coinage of that one part would.
+  claim if entry.origin is :borrowed(loan) {
+    identical(
+      result.forms[0].value,
+      join(parts, if loan.is_marked { 0 } else { none }, language.prosody_after(result.missed)),
+    )
+  }
+
+  // So it has exactly that word's sounds. It keeps the word's stress if it's marked to and there is
+  // one, and otherwise the settings place it.
+  claim if entry.origin is :borrowed(loan) and parts is [:spoken(source)] {
+    result.forms[0] is :spoken(word)
+      and word.sounds == source.sounds
+      and if loan.is_marked and source.stressed_sound() is some(at) {
+        if at < source.sounds.size
+            and language.prosody_after(result.missed).nuclei.has(source.sounds[at]) {
+          word.stressed_sound() == at
+        }
+      } else {
+        word.stress == language.prosody_after(result.missed).stress.choose(word.syllables)
+      }
+  }
+
+  // If that word has stopped, nothing is guessed, and the loan keeps each cause.
+  claim if entry.origin is :borrowed(_) and parts is [:stopped(causes)] {
+    result.forms[0] is :stopped(kept) and every cause in causes { has_cause(kept, cause) }
+  }
+
   // Every form is divided by the settings of its own time.
   claim every step, form in result.forms {
     if form is :spoken(word) {
@@ -88,8 +116,8 @@ pub fn derive(
     result.outcome() is :spoken(word) and word.sounds == spelling.sounds
   }
 
-  // So does a coinage.
-  claim if entry.origin is :coined(_)
+  // So does one that names its source, and a coinage.
+  claim if entry.origin is :borrowed(_) | :coined(_)
       and entry.arrival is some(year)
       and language.changes.all(change => change.year <= year) {
     if result.outcome() is :spoken(word) { word.sounds == sounds_of(parts) }

@@ -114,6 +114,13 @@ pub type Language {
     every fate in fates { is_in_line(fate.home, @stage, @ancestors) }
   }
 
+  // Nor does a loan name a word from outside it, which would let one branch alter its sister.
+  claim every entry in @entries {
+    if entry.origin is :borrowed(loan) {
+      any ancestor in @ancestors { ancestor.name == loan.source }
+    }
+  }
+
   // Nothing more befalls a word once it's lost.
   claim every _, fates in @fates {
     every i in 1..fates.size { fates[i - 1].kind is not :loss }
@@ -312,7 +319,7 @@ pub fn Family.add_change(edit self, take change: Change) {
 
 pub fn Family.add_entry(edit self, take entry: Entry) {
   require entry.home == @latest.name()
-  require not (entry.origin is :borrowed(loan) and not @latest.descends_from(loan.source))
+  proved require not (entry.origin is :borrowed(loan) and not @latest.descends_from(loan.source))
   require not (@latest.entries.last() is some(last) and last.line >= entry.line)
   claim if succeeds {
     identical(@latest.entries, old @latest.entries + [Frozen.of(old entry)])

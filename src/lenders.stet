@@ -6,6 +6,14 @@ import ./sources { Lender, Sources }
 // A source is written above its borrower. So going down the file, a lender's own lenders are always
 // known already, and each is worked out only once.
 pub fn find_lenders(family: Family, wanted: [Frozen<Entry>], inventory: Inventory) -> List<Lender> {
+  // Each is one of the family's languages in full, so it has the changes that came after any split.
+  claim every lender in result {
+    any language in family.earlier { identical(lender.language, language) }
+  }
+
+  // What its words were coined or borrowed from is right in turn.
+  claim every index, lender in result { lender.is_true(result[..index], inventory) }
+
   var trail = Trail { needed: Set.of(wanted.map(entry => entry.line)) }
   trail.follow(family.latest)
   for language in reverse family.earlier { trail.follow(language) }

@@ -12,11 +12,21 @@ pub type Sources { by_line: Map<Int, List<Frozen<Form>>> }
 // A language that words are borrowed from, with what those words were made from in turn.
 pub data Lender { language: Language, sources: Sources }
 
-// Whether the forms that are kept for a coinage, if any are, are those of its parts in its year.
-spec fn Sources.is_true_of(self, entry: Entry, language: Language, inventory: Inventory) -> Bool {
+// Whether the forms that are kept for a word, if any are, are those of its parts in its year.
+spec fn Sources.is_true_of(
+  self,
+  entry: Entry,
+  language: Language,
+  lenders: [Lender],
+  inventory: Inventory,
+) -> Bool {
   forms = @by_line.get(entry.line) else return true
+  year = entry.arrival else return false
+  if entry.origin is :borrowed(loan) {
+    return forms.size == 1 and is_lent(forms[0], loan, year, lenders, inventory)
+  }
+
   entry.origin is :coined(coinage)
-    and entry.arrival is some(year)
     and forms.size == coinage.parts.size
     and every index, part in coinage.parts {
       match part.source {
@@ -27,6 +37,29 @@ spec fn Sources.is_true_of(self, entry: Entry, language: Language, inventory: In
         }
       }
     }
+}
+
+// Whether all the forms that a lender keeps are right, given the lenders above it.
+pub spec fn Lender.is_true(self, above: [Lender], inventory: Inventory) -> Bool {
+  opaque
+  every entry in @language.entries { @sources.is_true_of(entry, @language, above, inventory) }
+}
+
+// Whether the word that a loan names has this form that year, in the language that the loan names.
+spec fn is_lent(
+  form: Frozen<Form>,
+  loan: Loan,
+  year: Year,
+  lenders: [Lender],
+  inventory: Inventory,
+) -> Bool {
+  opaque
+  any lender in lenders {
+    lender.language.stage.name == loan.source and any named in lender.language.entries {
+      named.line == loan.line
+        and lender.sources.gives(named, form, year, lender.language, inventory)
+    }
+  }
 }
 
 // Whether a word, run from its own parts through this language's changes, has this form that year.
@@ -61,13 +94,15 @@ pub fn Sources.new(
   lenders: [Lender],
   inventory: Inventory,
 ) -> Sources {
-  claim every entry in language.entries { result.is_true_of(entry, language, inventory) }
+  claim every entry in language.entries { result.is_true_of(entry, language, lenders, inventory) }
 
   needed = with_parts(language, wanted)
   var sources = Sources { by_line: Map() }
   for done, entry in language.entries {
     invariant every later in language.entries[done..] { not sources.by_line.has(later.line) }
-    invariant every each in language.entries { sources.is_true_of(each, language, inventory) }
+    invariant every each in language.entries {
+      sources.is_true_of(each, language, lenders, inventory)
+    }
 
     year = entry.arrival else continue
     if not needed.has(entry.line) { continue }
@@ -90,9 +125,9 @@ pub fn Sources.new(
       }
     }
 
-    prove sources.is_true_of(entry, language, inventory)
+    prove sources.is_true_of(entry, language, lenders, inventory)
     prove every each in language.entries {
-      if each.line != entry.line { sources.is_true_of(each, language, inventory) }
+      if each.line != entry.line { sources.is_true_of(each, language, lenders, inventory) }
     }
   }
 
@@ -141,6 +176,8 @@ fn Sources.form_in(
 }
 
 fn form_lent(year: Year, loan: Loan, lenders: [Lender], inventory: Inventory) -> Frozen<Form> {
+  claim is_lent(result, loan, year, lenders, inventory)
+
   lender = lenders.first_where(each => each.language.name() == loan.source)
     else panic("each loan that's needed has its lender")
   lender.sources.form_at(loan.line, year, lender.language, inventory)
@@ -154,6 +191,11 @@ fn Sources.form_at(
   language: Language,
   inventory: Inventory,
 ) -> Frozen<Form> {
+  claim any named in language.entries { named.line == line }
+  claim every named in language.entries {
+    if named.line == line { @gives(named, result, year, language, inventory) }
+  }
+
   entry = language.entry_at(line)
   derive(language, entry, @parts_of(entry), year, inventory).outcome()
 }
