@@ -94,6 +94,7 @@ Then come the languages, each followed by what happens in it. Years may be negat
 | `change 200 Name: RULE` | A sound change. The name is optional. Changes are written, and run, in order of date. |
 | `repeat 200 Name: RULE` | A change that reapplies to its own output until nothing changes. |
 | `borrow 300 tipi: tent` | A loan. It undergoes only the changes of later years. |
+| `borrow 900 "stone" from Old: gem` | A loan that takes its sounds from a word of an ancestor. |
 | `coin 500 "sun" + "stone" + ni: amber` | A new word, made of one or more parts. It too undergoes only the changes of later years. |
 | `shift 600 "stone": seed` | A word's new meaning. |
 | `lose 700 "sun"` | The end of a word. |
@@ -116,6 +117,30 @@ words that are written above it and that the language has then, by what they mea
   change acts on it, and it sounds like no other. Words that were coined from it live on.
 
 examples/river.txt has all three.
+
+### Loans that name their source
+
+A language can borrow a word again that it once inherited, as Spanish has both *caudal* and
+*capital*. Name the word, and the loan keeps up when you edit a rule. In the small family above,
+`borrow 900 "stone" from Old: gem` under West adds this row and this history:
+
+```
+gem      -       ˈpa.ta  -      borrowed by West from Old in 900
+
+gem
+  West  900  ˈpa.ta  borrowed from Old ˈpa.ta "stone"
+```
+
+- **The source** is the borrower's parent, or an earlier ancestor. Any other language is a mistake
+  in the file, since sister branches never affect each other. Spell out a loan from one of those.
+- **The name** works as in a coinage, but among the words that the source has at the end of that
+  year, by what they mean there then. The loan takes the sounds that the word has there then.
+- **The stress** is placed by the borrower's rule. `ˈ"stone"` keeps the source's, if it has any.
+- **If the word has stopped** by then, the loan is `?`, and the cause is reported even if you don't
+  ask for the source.
+
+In all else it's a loan like any other. It needn't be in order of date, branches inherit it, and it
+can be shifted, lost or coined from. In examples/river.txt, Coast borrows "moon" as its "month".
 
 ### Rules
 
@@ -154,10 +179,11 @@ that finishes.
 
 | Subject | Proved | Only tested |
 |-|-|-|
-| Loans | A loan misses exactly the changes dated up to its arrival. It starts with the sounds that were read for it, divided and stressed by the settings then in force. | |
+| Loans | A loan misses exactly the changes dated up to its arrival. One that's spelled out starts with the sounds that were read for it, divided and stressed by the settings then in force. Adding a loan leaves the changes, the other words, their shifts and losses, and every other language as they were. | |
+| Loans that name their source | Such a loan starts with exactly its source word's sounds, as the source language's changes had left them at the end of that year. From then on it undergoes only the borrower's changes. If it's marked it keeps the word's stress, and otherwise the borrower's rule then in force places it. It starts as `?` exactly if the word has stopped, and keeps each cause. Its source is always an ancestor. | Which word the name finds, and that every ancestor is accepted. |
 | Coinages | A coinage starts with exactly its parts' sounds, in order. Each quoted part is as the language's changes had left it at the end of that year. It misses the same changes that a loan would. A marked part keeps its stress, and otherwise the stress rule then in force places it. It starts as `?` exactly if a part has stopped, and keeps each such cause. | |
-| Shifts and losses | A shift or a loss is recorded for just the one word. A lost word undergoes the changes up to the end of its year, and no later one. No word's sounds depend on its shifts, on when it's lost, or on any word but its parts. A coinage, shift or loss leaves the changes, the other words and every earlier year as they were. Its date is refused exactly if it isn't after the split, or is before that of the last such line. | Which meaning is shown. Which word a quoted name finds, though it's proved not to be one that's lost or has yet to arrive. |
-| Branches | A branch starts with exactly its parent's changes, settings, words, shifts and losses up to the split. A language holds nothing from outside its own line of descent, and adding to one alters no language before it. A branch, change or loan is refused exactly if its name, parent or date doesn't fit the tree. | Which languages and words `-l`, `--at` and `history` choose. |
+| Shifts and losses | A shift or a loss is recorded for just the one word. A lost word undergoes the changes up to the end of its year, and no later one. No word's sounds depend on its shifts, on when it's lost, or on any word but its parts or its source. A coinage, shift or loss leaves the changes, the other words and every earlier year as they were. Its date is refused exactly if it isn't after the split, or is before that of the last such line. | Which meaning is shown. Which word a quoted name finds, though it's proved not to be one that's lost or has yet to arrive. |
+| Branches | A branch starts with exactly its parent's changes, settings, words, shifts and losses up to the split. A language holds nothing from outside its own line of descent, and adding to one alters no language before it. A branch, a change or a loan that's spelled out is refused exactly if its name, parent or date doesn't fit the tree. | Which languages and words `-l`, `--at` and `history` choose. |
 | Settings | A `stress` or `onsets` line leaves the other settings as they were, and a rule leaves them all. Neither line alters a sound. `stress` places every word's stress again, and `onsets` leaves it on its vowel. | |
 | Histories | Each change that a word doesn't miss acts on it once, in order, until it's lost. If the change fails, the word stops there and stays stopped. The form that's kept for the table is the history's last. | Which rows are printed, and what's in them. |
 | Matches | At a match, the target and an environment fit with one value for each variable, and no exception fits with those values. A place that fits is only refused if an exception can fit too. | Which fit wins, if a variable could stand for several things, and that another is tried when an exception rules one out. Which positions a sound is in, such as `coda`, and where `.` fits. |
@@ -168,12 +194,13 @@ that finishes.
 | Sounding alike | The groups are exactly those of two or more words with the same sounds and stress, each listed once. A word that has stopped or been lost is in none. | Since when they've been alike. |
 
 Checked on every run: a `repeat` only gives a form that one more pass leaves alone, no two words of
-a language come from the same line, a language has the parts of each word that's coined in it, and
-nothing befalls a word that's lost.
+a language come from the same line, a language has the parts of each word that's coined in it and
+each word that's borrowed from it, and nothing befalls a word that's lost.
 
 Reading the file and all printing are only tested. Besides their examples, the tests compare the
 program with a plain model that shares none of its code (src/model_*.tests). The model draws whole
 families, with every kind of line, rule and setting, and gives the exact output, messages and exit
-code. It uses eight sounds of one letter each, and makes no mistakes outside its rules and its quoted
-names. Other tests draw lists and printed words with longer symbols. Accents and the wording of a
-file's mistakes have only examples. test/chains.sh runs thousands of coinages, shifts and losses.
+code. It uses eight sounds of one letter each, and makes no mistakes outside its rules, its quoted
+names and its loans' sources. Other tests draw lists and printed words with longer symbols. Accents
+and the wording of a file's mistakes have only examples. test/chains.sh runs thousands of coinages,
+shifts and losses, and test/loans.sh thousands of loans that name their source.

@@ -79,6 +79,7 @@ change 700 Prothesis: ∅ > e / # _ s C
 change 800 Breaking: e[stressed open-syllable] > j e
 change 800 Loss of length: V > [-long]
 borrow 850 kapitan: captain
+borrow 850 "moon" from Old-River: month
 change 900 Apocope: V[-stressed] > ∅ / V (C) C _ # // C [liquid] _
 
 language Island from Coast at 750

@@ -21,6 +21,8 @@ expect_text() {
 river="$(dirname "$0")/../examples/river.txt"
 expect_exit 0 "$PROGRAM" "$river"
 expect_text out 'borrowed by Coast in 850'
+expect_text out 'borrowed by Coast from Old-River in 850'
+expect_text out 'borrowed from Old-River ˈke.lu.na "moon"'
 expect_text out 'coined by Coast in 450'
 expect_text out 'now means "sea lane"'
 expect_text out '†'
