@@ -180,7 +180,7 @@ that finishes.
 | Subject | Proved | Only tested |
 |-|-|-|
 | Loans | A loan misses exactly the changes dated up to its arrival. One that's spelled out starts with the sounds that were read for it, divided and stressed by the settings then in force. Adding a loan leaves the changes, the other words, their shifts and losses, and every other language as they were. | |
-| Loans that name their source | Such a loan starts with exactly its source word's sounds, as the source language's changes had left them at the end of that year. From then on it undergoes only the borrower's changes. If it's marked it keeps the word's stress, and otherwise the borrower's rule then in force places it. It starts as `?` exactly if the word has stopped, and keeps each cause. Its source is always an ancestor. | Which word the name finds, and that every ancestor is accepted. |
+| Loans that name their source | Such a loan starts with exactly its source word's sounds, as the source language's changes had left them at the end of that year. From then on it undergoes only the borrower's changes. If it's marked and the word has a stress, it keeps that, and otherwise the borrower's rule then in force places it. It starts as `?` exactly if the word has stopped, and keeps each cause. Its source is always an ancestor. | Which word the name finds, and that every ancestor is accepted. |
 | Coinages | A coinage starts with exactly its parts' sounds, in order. Each quoted part is as the language's changes had left it at the end of that year. It misses the same changes that a loan would. A marked part keeps its stress, and otherwise the stress rule then in force places it. It starts as `?` exactly if a part has stopped, and keeps each such cause. | |
 | Shifts and losses | A shift or a loss is recorded for just the one word. A lost word undergoes the changes up to the end of its year, and no later one. No word's sounds depend on its shifts, on when it's lost, or on any word but its parts or its source. A coinage, shift or loss leaves the changes, the other words and every earlier year as they were. Its date is refused exactly if it isn't after the split, or is before that of the last such line. | Which meaning is shown. Which word a quoted name finds, though it's proved not to be one that's lost or has yet to arrive. |
 | Branches | A branch starts with exactly its parent's changes, settings, words, shifts and losses up to the split. A language holds nothing from outside its own line of descent, and adding to one alters no language before it. A branch, a change or a loan that's spelled out is refused exactly if its name, parent or date doesn't fit the tree. | Which languages and words `-l`, `--at` and `history` choose. |
