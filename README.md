@@ -174,33 +174,42 @@ The same goes for a `repeat` that doesn't settle.
 
 ## What's proved and what's tested
 
-The proofs begin once the file has been read, end before anything is printed, and cover every run
-that finishes.
+The proofs cover what happens after the file has been read and before anything is printed. They
+don't show that a run finishes, or how long it takes. These jobs are only tested, and the proved
+rules below rely on them:
+
+- **Reading the file.** That includes which sounds your brackets, classes and lists stand for, and
+  how lists pair up.
+- **Finding a word by its quoted name,** for a loan, a coinage, a shift or a loss.
+- **Handing a new word the forms of its parts or its source.** It's proved that those forms are
+  right, and that they're joined rightly, but not the step in between.
+- **Choosing and printing what's shown:** the languages and words that `-l`, `--at` and `history`
+  pick, the rows, the meanings, the messages and the exit code.
 
 | Subject | Proved | Only tested |
 |-|-|-|
-| Loans | A loan misses exactly the changes dated up to its arrival. One that's spelled out starts with the sounds that were read for it, divided and stressed by the settings then in force. Adding a loan leaves the changes, the other words, their shifts and losses, and every other language as they were. | |
-| Loans that name their source | Such a loan starts with exactly its source word's sounds, as the source language's changes had left them at the end of that year. From then on it undergoes only the borrower's changes. If it's marked and the word has a stress, it keeps that, and otherwise the borrower's rule then in force places it. It starts as `?` exactly if the word has stopped, and keeps each cause. Its source is always an ancestor. | Which word the name finds, and that every ancestor is accepted. |
-| Coinages | A coinage starts with exactly its parts' sounds, in order. Each quoted part is as the language's changes had left it at the end of that year. It misses the same changes that a loan would. A marked part keeps its stress, and otherwise the stress rule then in force places it. It starts as `?` exactly if a part has stopped, and keeps each such cause. | |
-| Shifts and losses | A shift or a loss is recorded for just the one word. A lost word undergoes the changes up to the end of its year, and no later one. No word's sounds depend on its shifts, on when it's lost, or on any word but its parts or its source. A coinage, shift or loss leaves the changes, the other words and every earlier year as they were. Its date is refused exactly if it isn't after the split, or is before that of the last such line. | Which meaning is shown. Which word a quoted name finds, though it's proved not to be one that's lost or has yet to arrive. |
-| Branches | A branch starts with exactly its parent's changes, settings, words, shifts and losses up to the split. A language holds nothing from outside its own line of descent, and adding to one alters no language before it. A branch, a change or a loan that's spelled out is refused exactly if its name, parent or date doesn't fit the tree. | Which languages and words `-l`, `--at` and `history` choose. |
-| Settings | A `stress` or `onsets` line leaves the other settings as they were, and a rule leaves them all. Neither line alters a sound. `stress` places every word's stress again, and `onsets` leaves it on its vowel. | |
-| Histories | Each change that a word doesn't miss acts on it once, in order, until it's lost. If the change fails, the word stops there and stays stopped. The form that's kept for the table is the history's last. | Which rows are printed, and what's in them. |
-| Matches | At a match, the target and an environment fit with one value for each variable, and no exception fits with those values. A place that fits is only refused if an exception can fit too. | Which fit wins, if a variable could stand for several things, and that another is tried when an exception rules one out. Which positions a sound is in, such as `coda`, and where `.` fits. |
-| Passes | An unmarked rule makes one pass. A pass finds its matches only in the word as it was, replaces no sound twice, and skips a match only if it would change nothing, or overlaps an earlier one that does. A `repeat` makes one pass after another, and nothing else. When it ends, no match is left that it would change. It only stops a word for a sound that one of its passes needs, or at its limit on passes or growth. | |
-| Features | No two sounds have the same features. Each sound that a rule puts in has exactly the features that the rule asks for. A pass fails only if a match asks for a combination that no sound has. There's a message exactly when a word that was asked for has stopped, even if it's since been lost. | What the messages say, that each cause gets one, and the exit code. |
+| Loans | A loan undergoes exactly the changes dated after its arrival. One that's spelled out starts with those sounds, divided and stressed by the settings of that year. Adding a loan alters no change, no other word and no other language. | |
+| Loans that name their source | The loan starts with exactly the sounds that the word has in the source at the end of that year. If it's marked, it keeps any stress that the word has. Otherwise the borrower's rule stresses it. It starts as `?` exactly if the word has stopped, and keeps each cause. The source is always an ancestor. | That every ancestor is accepted as a source. |
+| Coinages | A coinage starts with exactly the sounds that its parts have at the end of that year, in order, and undergoes only later changes. A marked part keeps any stress that it has. Otherwise that year's rule stresses the word. It starts as `?` exactly if a part has stopped, and keeps each cause. | |
+| Shifts and losses | Each befalls just one word. A lost word undergoes the changes up to the end of that year, and no later one. Coining, shifting or losing a word alters no sound of a word that's already there, and nothing in an earlier year. None of the three can name a word that's lost or has yet to arrive. Their dates are accepted exactly if they're after the split and in order. | |
+| Branches | A branch starts with exactly what its parent had at the split: changes, settings, words, shifts and losses. It holds nothing from outside its own line of descent, and adding to it alters no language above it. A branch or a change is accepted exactly if its name, parent and date fit the tree. So is the date of a loan that's spelled out. | |
+| Settings | A setting lasts until a line of its own kind replaces it. No such line alters a sound. `stress` stresses every word again, and `onsets` leaves the stress on its vowel. | |
+| Histories | Each change that a word undergoes acts on it once, in order. If the change fails, the word stops there and stays stopped. The form that's kept for the table is the history's last. | |
+| Matches | A rule matches only where its target and an environment fit and no exception does, with each variable standing for one thing. Such a place is only passed over if an exception can fit there in some way. | Whether a sound is `stressed`, a `coda` and so on, and where `.` fits. If a variable could stand for several things, which wins, and that the next is tried when an exception rules one out. |
+| Passes | A `change` makes one pass over the word. A pass finds its matches in the word as it was, and replaces no sound twice. It skips a match only if that would change nothing, or overlaps one to its left that's changed. A `repeat` only makes one pass after another. It stops a word only for an undeclared sound, or at its limit on passes or growth. | |
+| Features | No two sounds have the same features. Each sound that a rule puts in has exactly the features that the rule asks for. A pass fails only if a match asks for a combination that no sound has. There's at least one message exactly when a word that you asked for has stopped, even if it's since been lost. | That each cause gets a message. |
 | Syllables | Every form is divided by the settings of its own time. Each syllable has one nucleus, and inside a word it has the longest onset allowed. It's heavy exactly if it has a coda or a heavy nucleus. | |
-| Stress | A word starts with the stress that's marked. Without a mark, it falls on the first place named that's heavy, or else on the syllable nearest to the last place named. A vowel outside a rule's targets keeps its stress, and so does one that brackets or a list keep as a vowel. Any other hands it to a vowel of the result, and if there's none, the stress rule places it. | Which vowel it's handed to, if the result has several. |
+| Stress | A word starts with the stress that you mark, or else where the stress rule puts it. The stress stays on a vowel that a rule leaves alone, or turns into another vowel by brackets alone or a paired list. If the vowel is replaced in any other way, the stress goes to a vowel of the result. If there's none, the stress rule places it again. | Which vowel it goes to, if the result has several. |
 | Sounding alike | The groups are exactly those of two or more words with the same sounds and stress, each listed once. A word that has stopped or been lost is in none. | Since when they've been alike. |
 
-Checked on every run: a `repeat` only gives a form that one more pass leaves alone, no two words of
-a language come from the same line, a language has the parts of each word that's coined in it and
-each word that's borrowed from it, and nothing befalls a word that's lost.
+Some rules hold because the program checks them on every run. A `repeat` only gives a form that one
+more pass leaves alone. And the program would crash, and not carry on, if two words came from the
+same line, if a word's part or source were missing, or if a lost word were shifted or lost again.
 
-Reading the file and all printing are only tested. Besides their examples, the tests compare the
-program with a plain model that shares none of its code (src/model_*.tests). The model draws whole
-families, with every kind of line, rule and setting, and gives the exact output, messages and exit
-code. It uses eight sounds of one letter each, and makes no mistakes outside its rules, its quoted
-names and its loans' sources. Other tests draw lists and printed words with longer symbols. Accents
-and the wording of a file's mistakes have only examples. test/chains.sh runs thousands of coinages,
-shifts and losses, and test/loans.sh thousands of loans that name their source.
+Besides their examples, the tests compare the program with a plain model that shares none of its
+code (src/model_*.tests). The model makes up whole families at random, with every kind of line, rule
+and setting, and gives the exact output, messages and exit code. It uses eight sounds of one letter
+each, and its files only have mistakes in their rules, quoted names and loans' sources. Other tests
+make up lists and printed words with longer symbols. Accents and the wording of a file's mistakes
+have only examples. test/chains.sh runs thousands of coinages, shifts and losses, and test/loans.sh
+thousands of loans that name their source.
