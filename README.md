@@ -199,7 +199,7 @@ rules below rely on them:
 | Passes | A `change` makes one pass over the word. A pass finds its matches in the word as it was, and replaces no sound twice. It skips a match only if that would change nothing, or overlaps one to its left that's changed. A `repeat` only makes one pass after another. It stops a word only for an undeclared sound, or at its limit on passes or growth. | |
 | Features | No two sounds have the same features. Each sound that a rule puts in has exactly the features that the rule asks for. A pass fails only if a match asks for a combination that no sound has. There's at least one message exactly when a word that you asked for has stopped, even if it's since been lost. | That each cause gets a message. |
 | Syllables | Every form is divided by the settings of its own time. Each syllable has one nucleus, and inside a word it has the longest onset allowed. It's heavy exactly if it has a coda or a heavy nucleus. | |
-| Stress | A word starts with the stress that you mark, or else where the stress rule puts it. The stress stays on a vowel that a rule leaves alone, or turns into another vowel by brackets alone or a paired list. If the vowel is replaced in any other way, the stress goes to a vowel of the result. If there's none, the stress rule places it again. | Which vowel it goes to, if the result has several. |
+| Stress | A word starts with the stress that you mark, or else where the stress rule puts it. The stress stays on a vowel that's outside a rule's target, and on one that brackets alone, or a paired list, keep as a vowel. If the vowel is replaced in any other way, the stress goes to a vowel of the result. If there's none, the stress rule places it again. | Which vowel it goes to, if the result has several. |
 | Sounding alike | The groups are exactly those of two or more words with the same sounds and stress, each listed once. A word that has stopped or been lost is in none. | Since when they've been alike. |
 
 Some rules hold because the program checks them on every run. A `repeat` only gives a form that one
