@@ -102,3 +102,49 @@ each, I made a slip in a scratch copy, and all 156 claims were still proved. REA
   sound fit if it had any one of the features.
 - No claim covers `Sources.parts_of`, which hands a new word the forms of its parts or its source.
   The slip dropped the first of them.
+
+## 2027-01-09, a second review, at 9534e80
+
+No new bug that I'd hold the program to. The code hasn't changed since the review above, so its
+three bugs are still open.
+
+**What I tried,** all on the built program, and where that review and the tests' model don't reach:
+- 4,000 random files against a model that I wrote apart from the project's. They had 63 to 112
+  sounds, symbols such as `pʷ'` and `aː12`, rules with every kind of term, and up to 80 changes in
+  one year. All 970,000 rows of their histories had the same forms and steps.
+- examples/river.txt with every choice and order of `-l`, at each date and the year before it. Each
+  table agreed with the full one, and each history ended with the table's form.
+- About 110 rules and 50 files or commands, mostly with notation that a hobbyist might bring from
+  elsewhere. Also UTF-16, Latin-1, bare CRs, a named pipe and closed output.
+- Size: 200,000 words, 2,000 changes in one language, a line of descent 200 languages deep, and
+  20,000 shifts of one word. Each took under 6 s for all three reports.
+- Three large files on the builds from before coinages and before named loans. Today's build gives
+  the same output, as fast, as both tickets ask.
+
+### For the owner to decide
+
+Each of these could hurt, but either the documents allow it or few users would meet it. I ran each
+one, with examples/river.txt's sounds. The first five give no warning, and exit with 0.
+- **A colon that's typed for `ː` cuts a word short.** `word pa:do: road` is the word `pa`, meaning
+  "do: road". It's then listed as sounding like any other `pa`.
+- **A second pair of brackets is a second sound.** `V[-stressed][-long] > ∅ / _ #` leaves pata alone,
+  and turns patan into `ˈpat`. With `V[-stressed -long]`, they're `ˈpat` and `ˈpa.tan`.
+- **Clusters get into a list if they have spaces.** `{s t, s p} > z` turns asta into `ˈaz.za`, and asa
+  into `ˈa.za`. `{st sp}` is refused, and `onsets` writes its clusters in just this way.
+- **A rule that can never match is accepted.** `s > z / V _ V # lenition` does nothing, since the
+  would-be comment is read as sounds beyond the word's edge. Nor do `_ # V` and `V[coda]` ever match.
+- **What follows a change's year is its name.** `change 500 BC: t > d` is dated 500, so it alters a
+  loan of the year 200. `change 1 200: t > d` is dated 1.
+- **Some words can't be named.** Beside "stone, rock", nothing in quotes finds the word that means
+  just "stone". After `borrow 900 "stone" from Old: stone`, neither word can be lost, so a loan can
+  only replace a word if you give it another meaning.
+- **A comma splits a meaning even inside parentheses.** If no other word means "stone", then
+  `lose 950 "stone"` loses "cut (wood, stone, bone)", with no warning.
+- **With no stress rule, a word of one syllable may differ from its twin.** After `V > ∅ / _ #`, pata
+  is `pat` and ˈpato is `ˈpat`, and they aren't listed as sounding alike.
+- **A `repeat` is slow on a long chain of coinages,** though you asked for a few seconds. Start with
+  `word ti: w0`, go on from `coin 1 tu + "w0": w1`, and end with Highland's Umlaut. `table` takes 1 s
+  for 300 coinages, 41 s for 1,000, and over 100 s for 2,000. No real word is that long.
+- **Naming many words makes `history` slower than naming none.** For 10,000 words with meanings of
+  three parts, in 15 languages, all the histories take 1 s. Naming 207 takes 5 s, and 3,000 takes 73 s.
+- **`--help` on a full disk exits with 101,** where README.md has 3 for lost output.
