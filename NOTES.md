@@ -1,16 +1,12 @@
 # Notes
 
 ## Open questions about the spec
-- **May a loan name a word of a sister branch?** The ticket allows "another language, written
-  above". But then editing a rule in West would alter a word in East, against rule 2 below and
-  SPEC.md's "sister branches never affect each other". The ticket doesn't lift that rule, and all its
-  cases borrow from an ancestor. So the source has to be an ancestor, and a sister, aunt, niece or
-  cousin is a mistake in the file. Such a loan can still be spelled out. To allow it, rule 2 needs
-  an exception for loans.
+None.
 
 ## Rules that must always hold
 1. A borrowed word undergoes only the changes that come after its arrival.
-2. Nothing that I write in one branch alters a word in its sister, or in its parent.
+2. Nothing that I write in one branch alters a word in its sister, or in its parent. So a loan's
+   source has to be an ancestor, and a loan from a sister is spelled out.
 3. A rule reapplies to its own output only when I mark it to.
 4. A feature combination that matches no declared sound is reported, and never guessed.
 5. A word's history is the whole truth: the changes run in the order I wrote, none is skipped, and
