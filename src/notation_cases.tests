@@ -1,0 +1,77 @@
+// The cases that came with the ticket about notation that could be misread.
+import server/scenarios { CommandResult, run_command }
+import ./main
+
+const header = """
+  feature kind: consonant vowel
+  feature place: labial dental
+  feature manner: stop affricate fricative nasal
+  feature height: high low
+  feature voiced
+  sound p: [consonant labial stop]
+  sound t: p[dental]
+  sound b: p[voiced]
+  sound d: t[voiced]
+  sound s: t[fricative]
+  sound ts: t[affricate]
+  sound n: d[nasal]
+  sound a: [vowel low]
+  sound i: [vowel high]
+  class C: [consonant]
+  class V: [vowel]
+  nucleus: V
+  stress: penult
+  language Old\n
+  """
+
+fn run(file: Str, arguments: Str) -> CommandResult {
+  var outcome = CommandResult {}
+  scenarios.run(main.main, autostart: false, files: [("family.txt", file)], () => {
+    outcome = run_command("family.txt {arguments}")
+  })
+
+  outcome
+}
+
+fn refused(message: Str) -> CommandResult {
+  CommandResult { exit_code: 2, stderr: "centuries: family.txt:{message}\n" }
+}
+
+test "a result's variable can't touch a class or brackets before it" with scenarios {
+  advice = "in a result, `$1` can't touch what's before it; write `$1` alone for that sound, "
+    + "`$1[fricative]` to alter it, or put a space before it for two sounds"
+  top = each(header, header.replace("C: [consonant]", `C: {p t}`)) + "word atta: father\n"
+  expect run(top + "change 1: C$1 C$1 > C$1\n", "table") == refused("21:22: {advice}")
+  expect run(top + "change 1: [stop]$1 $1 > [fricative]$1\n", "table") == refused("21:36: {advice}")
+}
+
+test "notation that's close to those mistakes is read as it's meant" with scenarios {
+  file = header + """
+    word atta:father ; note: a nursery word
+    word ipa: kin: aunt
+    word anti: sun
+    change 1 Softening: [stop]$1 $1 > $1[fricative]
+    change 2 Swap: V$1 C$2 > $2$1 / # _ C
+    change 3 Voicing: \{p, t} > \{b, d} / V _ V
+    change 4 Loss: \{[stop, voiced] s} > ∅ / V _ V\n
+    """
+  expect run(file, "history") == CommandResult {
+    stdout: """
+      father
+        Old     ˈat.ta
+             1  ˈa.sa   Softening
+             4  ˈa.a    Loss
+
+      kin: aunt
+        Old     ˈi.pa
+             3  ˈi.ba  Voicing
+             4  ˈi.a   Loss
+
+      sun
+        Old     ˈan.ti
+             2  ˈna.ti  Swap
+             3  ˈna.di  Voicing
+             4  ˈna.i   Loss\n
+      """,
+  }
+}
