@@ -77,3 +77,34 @@ test "a variable that a match might leave unbound is refused" {
   )
   expect rule_mistake(rule).starts_with("5: a variable in the result")
 }
+
+const result_pieces = ["$1", "$2", "$12", "k", "ts", "P", `{p t k}`, "[stop]", "[]", "t[stop]"]
+
+type ResultPiece = Int where 0 <= it < result_pieces.size
+
+// Each piece comes with whether a space follows it.
+type ResultPieces = List<(ResultPiece, Bool)> where 1 <= it.size <= 4
+
+// The target is as many lists as it takes for each piece to have one opposite it.
+test "a result has the sounds that the same text has in a target, or is refused" (
+  pieces: ResultPieces,
+) {
+  text = pieces
+    .map(((piece, is_spaced)) => result_pieces[piece] + if is_spaced { " " } else { "" })
+    .join("")
+  names = samples.names()
+  var as_target = scan.new("{text} >")
+  count = read_targets(names, edit as_target).size
+  var line = scan.new("{"P ".repeat(count)}> {text} / $1 $2 $12 _")
+  outcome = "{read_rule(names, edit line, false).outputs.size} sounds" catch e { e.message }
+
+  for at in 0..pieces.size - 1 {
+    (before, after) = (result_pieces[pieces[at].0], result_pieces[pieces[at + 1].0])
+    if after.starts_with("$") and not pieces[at].1 and not before.starts_with("$") {
+      expect outcome.starts_with("in a result, `{after}` can't touch what's before it")
+      return
+    }
+  }
+
+  expect (text, outcome) == (text, "{count} sounds")
+}
