@@ -20,6 +20,7 @@ None.
 9. A loan that names its source starts with exactly the sounds that the word had there in that year,
    and then undergoes only the borrower's later changes.
 10. Borrowing a word never alters it, or any other word that's already there.
+11. In a result, `$1` is one sound. What can't be read so is refused.
 
 ## Other rules that a user would notice
 - Only the first mistake in a file is reported, by line and column, and nothing else is printed.

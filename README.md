@@ -158,6 +158,10 @@ its matches are found in the word as it was, and changed at once.
 | `[nasal] > [@place] / _ [stop @place]` | `@place` is the same value wherever it appears. |
 | `C$1 $1 > $1`, `V$1 r > r $1` | `$1` is the same sound wherever it appears. |
 
+In a result, `$1` can't touch a sound, class, list or brackets before it, so `C$1` and
+`[fricative]$1` are mistakes there. Write `$1` alone for that sound, `$1[fricative]` to alter it, or
+`[fricative] $1` for two sounds. `$2$1` is two sounds.
+
 Besides your features, brackets can ask for these, or with a minus for their absence:
 - the sound's part in its syllable: `onset`, `nucleus`, `coda`
 - its syllable's stress: `stressed`, `pretonic`, `posttonic`

@@ -111,6 +111,7 @@ const misaligned =
   "brackets or a list in the result change the item opposite them, so both sides need as many items"
 
 fn read_output(names: Names, edit line: Scanner, targets: [Target], place: Size) -> Output {
+  refuse_touching_variable(names, line)
   source = read_source(names, edit line, targets, place)
   start = line.offset()
   brackets = if line.peek() == '[' { names.read_brackets(edit line) } else { Brackets {} }
@@ -127,6 +128,31 @@ fn read_output(names: Names, edit line: Scanner, targets: [Target], place: Size)
   })
 
   Output { source, values: brackets.values, agrees }
+}
+
+// In a target `C$1` is one sound, so a result mustn't take it for two. This looks ahead, since
+// whatever else is wrong with the `C` is beside the point.
+fn refuse_touching_variable(names: Names, line: Scanner) {
+  var ahead = copy line
+  is_variable = ahead.peek() == '$'
+  if is_variable {
+    _ = read_sound_variable(edit ahead)
+  } else if ahead.peek() != '[' {
+    _ = names.read_named(edit ahead)
+  }
+
+  brackets = if ahead.peek() == '[' { ahead.eat_until(']') } else { "" }
+  has_brackets = not brackets.is_empty() and ahead.eat("]")
+  if ahead.peek() != '$' or (is_variable and not has_brackets) { return }
+
+  start = ahead.offset()
+  _ = read_sound_variable(edit ahead)
+  name = ahead.text_since(start)
+  altered = if has_brackets { "{name}{brackets}]" } else { "{name}[fricative]" }
+  fail line.error_at(
+    start,
+    "in a result, `{name}` can't touch what's before it; write `{name}` alone for that sound, `{altered}` to alter it, or put a space before it for two sounds",
+  )
 }
 
 fn read_source(names: Names, edit line: Scanner, targets: [Target], place: Size) -> Source {

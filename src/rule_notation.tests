@@ -78,6 +78,10 @@ test "a variable that a match might leave unbound is refused" {
   expect rule_mistake(rule).starts_with("5: a variable in the result")
 }
 
+test "the advice for a variable that touches brackets has those brackets" {
+  expect rule_mistake("V$2 > {each("", "a", "V", "$2")}[long]$2").contains("`$2[long]` to alter it")
+}
+
 const result_pieces = ["$1", "$2", "$12", "k", "ts", "P", `{p t k}`, "[stop]", "[]", "t[stop]"]
 
 type ResultPiece = Int where 0 <= it < result_pieces.size
