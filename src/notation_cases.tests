@@ -45,6 +45,15 @@ test "a result's variable can't touch a class or brackets before it" with scenar
   expect run(top + "change 1: [stop]$1 $1 > [fricative]$1\n", "table") == refused("21:36: {advice}")
 }
 
+test "a colon that's typed for a length mark is refused" with scenarios {
+  advice = "this colon ends the word, but another follows; write `ː` for a long sound, "
+    + "or put a space before the meaning"
+  expect run(header + "word pa: father\nword pa:da: road\n", "homophones")
+    == refused("21:8: {advice}")
+  expect run(header + "word pata: stone\ncoin 20 \"stone\" + ta:n: wall\n", "table")
+    == refused("21:21: {advice}")
+}
+
 test "notation that's close to those mistakes is read as it's meant" with scenarios {
   file = header + """
     word atta:father ; note: a nursery word
