@@ -220,3 +220,33 @@ test "a loan that's spelled out may still begin with a sound whose symbol is a q
   expect file.family.latest.entries.map(entry => entry.origin is :borrowed(_))
     == [false, false, false, true]
 }
+
+// Each syllable comes with whether it's long, which is typed as a colon.
+type Lengths = List<Bool> where 1 <= it.size <= 3
+
+test "a new word has all the sounds and the meaning that were meant, or is refused" (
+  lengths: Lengths,
+  has_comment: Bool,
+) {
+  word = lengths.map(is_long => if is_long { "pa:" } else { "pa" }).join("")
+  gap = each("", " ", "\t", "\u{a0}")
+  meaning = each("road", "kin: aunt", "a:b")
+  comment = if has_comment { "; note: old" } else { "" }
+  start = each("word ", "borrow 5 ", "coin 5 ", `coin 5 "a:b" + `)
+  line = "{start}{word}:{gap}{meaning}{comment}"
+  is_doubtful = lengths.has(true) or (gap.is_empty() and meaning.has(':'))
+
+  file = samples.family("language Old\nword a: a:b\n{line}") catch e {
+    expect is_doubtful and e.message.contains("`ː`")
+    expect e.column == start.size + (word + ":").cut(':').0.size + 1
+    return
+  }
+
+  entry = file.family.latest.entries[1]
+  expect (line, is_doubtful, entry.meaning) == (line, false, meaning)
+}
+
+test "a colon is as doubtful after a loan's source, but not in a shift" {
+  expect mistake_in_west(`borrow 20 "stone" from Old:gem: red`).starts_with("8:27: this colon")
+  expect mistake_in_west(each(`borrow 20 "stone" from Old:gem`, `shift 20 "stone":gem: red`)) == ""
+}
