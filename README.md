@@ -100,6 +100,10 @@ Then come the languages, each followed by what happens in it. Years may be negat
 | `lose 700 "sun"` | The end of a word. |
 | `stress 500: first`, `onsets 500: C` | A new setting, which also restresses or redivides every word. |
 
+A colon can't stand for `ː`. On a `word`, `borrow` or `coin` line, it's a mistake if the colon before
+the meaning has no space after it and another colon follows, outside a comment. So `word pa:do: road`
+is refused, while `word pata:stone` and `word pa: kin: aunt` are fine.
+
 ### Coining, shifting and losing words
 
 These three kinds of line go in order of date among themselves. Within a year they come after the

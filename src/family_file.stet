@@ -206,7 +206,7 @@ fn read_event(
     :coin => {
       year = read_word_year(family, edit line)
       coinage = read_coinage(names, family.latest, edit lexicon, year, edit line)
-      meaning = read_meaning(edit line)
+      meaning = read_first_meaning(edit line)
       home = family.latest.name()
       family.add_entry(Entry {
         line: number,
@@ -246,7 +246,7 @@ fn read_entry(
   number: Int,
 ) -> Entry {
   spelling = read_spelling(names, family.latest.prosody_after(0), edit line)
-  meaning = read_meaning(edit line)
+  meaning = read_first_meaning(edit line)
   Entry { line: number, meaning, origin: :spelled(spelling), home: family.latest.name(), arrival }
 }
 
@@ -278,7 +278,7 @@ fn read_loan(
   found = glossaries.get_or_insert_by(source.name(), () => Glossary(source)).find(name, year)
   named = only_word(found, "of {source.name()}", name, year, line, start)
   loan = Loan { source: source.name(), line: named.line, name, is_marked }
-  meaning = read_meaning(edit line)
+  meaning = read_first_meaning(edit line)
   Entry {
     line: number,
     meaning,
@@ -335,6 +335,22 @@ fn read_coinage(
 
 fn eat_mark_before_quote(edit line: Scanner) -> Bool {
   (line.rest.starts_with(`ˈ"`) and line.eat("ˈ")) or (line.rest.starts_with(`'"`) and line.eat("'"))
+}
+
+// Reads a new word's meaning. The colon in `pa:do: road` was likely typed for a length mark.
+fn read_first_meaning(edit line: Scanner) -> Text {
+  colon = token_start(edit line)
+  if line.rest.strip_prefix(":") is some(after)
+      and after.has(':')
+      and scan.new(after).peek() is some(next)
+      and not next.is_space() {
+    fail line.error_at(
+      colon,
+      "this colon ends the word, but another follows; write `ː` for a long sound, or put a space before the meaning",
+    )
+  }
+
+  read_meaning(edit line)
 }
 
 // Reads `: father`.
