@@ -54,6 +54,16 @@ test "a colon that's typed for a length mark is refused" with scenarios {
     == refused("21:21: {advice}")
 }
 
+test "a cluster in a list is refused" with scenarios {
+  advice = "is several sounds, but each member of a list is one"
+  expect run(header + "word asta: spear\nword asa: wing\nchange 1: \{s t, s p} > n\n", "table")
+    == refused("22:12: `s t` {advice}")
+  expect run(header + "word pata: stone\nword pita: bread\nchange 1: \{a i} > \{ia}\n", "table")
+    == refused("22:20: `ia` {advice}")
+  expect run(header + "word pata: stone\nchange 1: \{a} > \{ia}\n", "table")
+    == refused("21:18: `ia` {advice}")
+}
+
 test "notation that's close to those mistakes is read as it's meant" with scenarios {
   file = header + """
     word atta:father ; note: a nursery word
