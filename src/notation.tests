@@ -33,15 +33,20 @@ test meaning {
 }
 
 // No two of these run together into a longer symbol.
-const pieces = ["p", "ts", "aː", "i", "Plain", "P[velar]"]
+const pieces = ["p", "ts", "aː", "i", "Plain", "P[velar]", "V[high, back]"]
 
 type Piece = Int where 0 <= it < pieces.size
 type Member = List<Piece> where 1 <= it.size <= 3
-type Members = List<Member> where 2 <= it.size <= 4
+type Members = List<Member> where 1 <= it.size <= 4
 
 test "a list has just the members that were set apart, or is refused" (members: Members) {
-  written = members.map(member => member.map(piece => pieces[piece]).join(""))
-  found = meaning("\{{written.join(each(" ", ",", " , "))}}")
+  between = each(" ", ",", " , ")
+
+  // Once commas set the members apart, a space doesn't.
+  within = if between.has(',') and members.size > 1 { each("", " ") } else { "" }
+  written = members.map(member => member.map(piece => pieces[piece]).join(within))
+  margin = each("", " ")
+  found = meaning("\{{margin}{written.join(between)}{margin}}")
   if members.find_where(member => member.size > 1) is some(index) {
     expect found.contains("`{written[index]}` is several sounds")
   } else {
