@@ -20,14 +20,13 @@ None.
 9. A loan that names its source starts with exactly the sounds that the word had there in that year,
    and then undergoes only the borrower's later changes.
 10. Borrowing a word never alters it, or any other word that's already there.
-11. In a result, `$1` is one sound. What can't be read so is refused.
+11. In a result, `$1` is one sound, and so is each member of any list. What can't be read so is
+    refused.
 
 ## Other rules that a user would notice
 - Only the first mistake in a file is reported, by line and column, and nothing else is printed.
 - Brackets that match no declared sound are a mistake in the file. A result that's no declared sound
   is only reported when a word needs it.
-- A list can't hold a cluster, so `{st sp}` is a mistake. With no spaces or commas, as in `{ptk}`,
-  each sound is a member.
 - A narrowed list pairs up as it's written, so `{p t k}[-labial] > {b d g}` works, and `> {d g}` is
   refused. A class that's declared with the same brackets pairs by what's left.
 - Brackets inside a result's list narrow it, so `{a i} > {a[long] e}` is refused.

@@ -84,6 +84,10 @@ rest of these, which the whole family shares.
 | `heavy: [long]` | A syllable is heavy if it has a coda, or one of these as its nucleus. |
 | `stress: penult if heavy else antepenult` | The places are `first`, `second`, `last`, `penult` and `antepenult`. Without this line, or with `none`, only words that you mark are stressed. |
 
+A list in braces is written as `{p t k}` or `{p, t, k}`, here and in rules. If it has commas outside
+brackets, they alone separate its members, and otherwise spaces do. A member that's several sounds
+is a mistake, so `{ptk}`, `{p t, k}` and `{s t, s p}` are refused.
+
 Then come the languages, each followed by what happens in it. Years may be negative.
 
 | Statement | Meaning |

@@ -138,35 +138,41 @@ pub fn Names.read_named(self, edit line: Scanner) -> Class {
   Class { sounds: BitSet.of([sound]), listed: [sound] }
 }
 
-// A list may be run together, as in {ptk}. But one such as {st sp} is meant as a list of clusters.
+// If a list has commas, they alone separate its members. Otherwise spaces do.
 fn Names.read_list(self, edit line: Scanner) -> Class {
+  has_commas = has_comma_outside_brackets(line.rest.cut('}').0)
   var union = Class { sounds: BitSet(), listed: [] }
-  first = token_start(edit line)
   loop {
     start = token_start(edit line)
-    members = @read_touching(edit line)
-    written = Text(line.text_since(start))
+    sounds = @read_member(edit line, has_commas)
+    written = Text(line.text_since(start).trim_end())
     is_closed = line.eat_token("}")
     if not is_closed and line.is_at_end() { fail line.error("expected `}`") }
-    if members.size > 1 and not (start == first and is_closed) {
-      fail line.error_at(start, "`{written}` is several sounds, but each member of a list is one")
-    }
+    [member] = sounds else fail line.error_at(
+      start,
+      "`{written}` is several sounds, but each member of a list is one",
+    )
 
-    for member in members { union.include(member) }
+    union.include(member)
     if is_closed { return union }
     _ = line.eat_token(",")
   }
 }
 
-// Reads as far as a list's next space or comma, or its end.
-fn Names.read_touching(self, edit line: Scanner) -> List<Class> {
-  var members = List<Class>()
-  while members.is_empty() or line.peek() is not none | some(' ' | ',' | '}') {
+fn has_comma_outside_brackets(text: Str) -> Bool {
+  text.split(']').any(piece => piece.cut('[').0.has(','))
+}
+
+// Reads as far as a list's next separator, or its end.
+fn Names.read_member(self, edit line: Scanner, has_commas: Bool) -> List<Class> {
+  var sounds = List<Class>()
+  while sounds.is_empty() or line.peek() is not none | some(' ' | ',' | '}') {
     if line.peek() == '{' { fail line.error("a list can't have braces inside it") }
-    members.push(@read_sounds(edit line))
+    sounds.push(@read_sounds(edit line))
+    if has_commas { _ = line.skip_to_token() }
   }
 
-  members
+  sounds
 }
 
 fn Class.include(edit self, member: Class) {

@@ -16,7 +16,11 @@ test meaning {
   "V[back -long]"           => "u o a"
   "ts"                      => "ts"
   "Plain"                   => "b d g"
-  `{k, p Plain[velar]}`     => "k p g"
+  `{k, p, Plain[velar]}`    => "k p g"
+  `{p t, k}`                => "2: `p t` is several sounds, but each member of a list is one"
+  `{p, t k }`               => "5: `t k` is several sounds, but each member of a list is one"
+  `{p, t,}`                 => "7: expected a sound"
+  `{p t}, k`                => "p t"
   `{r [nasal]}`             => "m n ŋ r"
   "[affricate voiced]"      => "1: no declared sound matches `[affricate voiced]`"
   "[stop voised]"           => "7: `voised` isn't a feature"
@@ -25,7 +29,7 @@ test meaning {
   "[stop"                   => "6: expected a feature or `]`"
   `{p t`                    => "5: expected `}`"
   `{p {t}}`                 => "4: a list can't have braces inside it"
-  `{ptk}`                   => "p t k"
+  `{ptk}`                   => "2: `ptk` is several sounds, but each member of a list is one"
   `{st sp}`                 => "2: `st` is several sounds, but each member of a list is one"
   `{e, aːiu}`               => "5: `aːiu` is several sounds, but each member of a list is one"
   "x"                       => "1: `x` isn't a declared sound"
@@ -33,7 +37,7 @@ test meaning {
 }
 
 // No two of these run together into a longer symbol.
-const pieces = ["p", "ts", "aː", "i", "Plain", "P[velar]", "V[high, back]"]
+const pieces = ["p", "ts", "aː", "i", "Plain", "P[velar]", "P[dental, stop]"]
 
 type Piece = Int where 0 <= it < pieces.size
 type Member = List<Piece> where 1 <= it.size <= 3
