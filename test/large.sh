@@ -1,6 +1,7 @@
 #!/bin/sh
 # Runs a family that's larger than a hobbyist's is likely to be: 5,000 words, in eight languages
-# that each add 40 changes to their parent's. Then runs one very long word.
+# that each add 40 changes to their parent's. Then gives it a rule that never settles, and runs one
+# very long word.
 set -eu
 
 river="$(dirname "$0")/../examples/river.txt"
@@ -37,6 +38,14 @@ test "$(wc -l < out)" -eq 5001
 test "$(grep -c '^meaning' out)" -eq 5000
 "$PROGRAM" large homophones > out
 test "$(grep -c '^L' out)" -eq 8
+
+# This takes a few seconds, and the time limit leaves room for a busy machine.
+awk '{ print } /^language L0$/ { print "repeat 1: ∅ > j / # C* _ V" }' large > runaway
+code=0
+timeout 45 "$PROGRAM" runaway table > out 2> err || code=$?
+test "$code" -eq 1
+test "$(grep -c '^meaning[0-9]*\(  *?\)\{8\}$' out)" -eq 5000
+grep -q 'repeats without settling; it stopped "meaning0", .* and 4995 more$' err
 
 {
   cat declarations
