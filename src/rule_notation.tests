@@ -82,7 +82,18 @@ test "the advice for a variable that touches brackets has those brackets" {
   expect rule_mistake("V$2 > {each("", "a", "V", "$2")}[long]$2").contains("`$2[long]` to alter it")
 }
 
-const result_pieces = ["$1", "$2", "$12", "k", "ts", "P", `{p t k}`, "[stop]", "[]", "t[stop]"]
+const result_pieces = [
+  "$1",
+  "$2",
+  "$12",
+  "k",
+  "ts",
+  "P",
+  `{p t k}`,
+  "[consonant]",
+  "[]",
+  "t[consonant]",
+]
 
 type ResultPiece = Int where 0 <= it < result_pieces.size
 
