@@ -224,4 +224,4 @@ and setting, and gives the exact output, messages and exit code. It uses eight s
 each, and its files only have mistakes in their rules, quoted names and loans' sources. Other tests
 make up lists and printed words with longer symbols. Accents and the wording of a file's mistakes
 have only examples. test/chains.sh runs thousands of coinages, shifts and losses, and test/loans.sh
-thousands of loans that name their source.
+thousands of loans that name their source. test/runaways.sh times rules that never settle.

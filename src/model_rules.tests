@@ -384,12 +384,12 @@ test "a rule is refused exactly when the model refuses it" (seed: u64) {
   }
 }
 
-test "rules do what the model's do" (seed: u64) {
+fn compare_rules(seed: u64, longest: Int) {
   var rng = random.new(seed)
   for _ in 0..10 {
     settings = draw_settings(edit rng)
     rule = draw_rule(edit rng)
-    words = List.filled_by(if rule.repeats { 2 } else { 12 }, _ => draw_word(edit rng, 8))
+    words = List.filled_by(if rule.repeats { 2 } else { 12 }, _ => draw_word(edit rng, longest))
     lines = words.map(word => "word {word.written()}: x\n").join("")
     change = "{rule.keyword()} 1: {rule.written()}"
     file = read_family("{settings.header()}language Old\n{lines}{change}")
@@ -402,4 +402,12 @@ test "rules do what the model's do" (seed: u64) {
       expect (given, found) == (given, expected)
     }
   }
+}
+
+test "rules do what the model's do" (seed: u64) { compare_rules(seed, longest: 8) }
+
+// The program searches a long word for a star in another way.
+test "rules do what the model's do in long words" (seed: u64) {
+  set_time_limit(5m)
+  compare_rules(seed, longest: 32)
 }

@@ -15,7 +15,7 @@ fn found(item: Str, environments: Str, text: Str) -> List<Int> {
   word = samples.word(names, text)
   List
     .filled_by(word.sounds.size, at => at)
-    .filter(at => pattern.match_at(word, at, names.inventory) is not none)
+    .filter(at => pattern.matcher(word, names.inventory).match_at(at) is not none)
 }
 
 test found {

@@ -116,7 +116,7 @@ pub fn Rule.apply(self, word: Word, inventory: Inventory, prosody: Prosody) -> W
   claim if succeeds and @repeats { @pass(result, inventory, prosody) == result }
   claim if succeeds and @repeats {
     every start in 0..result.sounds.size + 1 {
-      if @pattern.match_at(result, start, inventory) is some(bindings) {
+      if @pattern.matcher(result, inventory).match_at(start) is some(bindings) {
         @is_met(result, start, bindings, inventory)
       }
     }
@@ -197,7 +197,7 @@ fn Rule.find_edits(self, word: Word, inventory: Inventory) -> List<Edit> {
   // Each edit is at a match, and no sound is in two of them.
   claim if succeeds {
     every found in result {
-      @pattern.match_at(word, found.start, inventory) is not none
+      @pattern.matcher(word, inventory).match_at(found.start) is not none
         and found.end == found.start + @pattern.target.size
     }
   }
@@ -216,7 +216,7 @@ fn Rule.find_edits(self, word: Word, inventory: Inventory) -> List<Edit> {
 
   claim if succeeds {
     every start in 0..word.sounds.size + 1 {
-      if @pattern.match_at(word, start, inventory) is some(bindings) {
+      if @pattern.matcher(word, inventory).match_at(start) is some(bindings) {
         @is_met(word, start, bindings, inventory)
           or result.any(found => found.start == start or found.start < start < found.end)
       }
@@ -226,7 +226,7 @@ fn Rule.find_edits(self, word: Word, inventory: Inventory) -> List<Edit> {
   // Each new sound has exactly the features that the rule asks for at that match.
   claim if succeeds {
     every found in result {
-      @pattern.match_at(word, found.start, inventory) is some(bindings)
+      @pattern.matcher(word, inventory).match_at(found.start) is some(bindings)
         and @gives(found.sounds, word.sounds[found.start..found.end], bindings, inventory)
     }
   }
@@ -234,21 +234,23 @@ fn Rule.find_edits(self, word: Word, inventory: Inventory) -> List<Edit> {
   // It only fails for a combination that a match asks for, and that no sound has.
   claim if fails Problem.undeclared(missing) {
     inventory.lacks(missing.choices) and any start in 0..word.sounds.size + 1 {
-      @pattern.match_at(word, start, inventory) is some(bindings) and any output in @outputs {
-        output.asks_for(
-          missing.choices,
-          word.sounds[start..start + @pattern.target.size],
-          bindings,
-          inventory,
-        )
-      }
+      @pattern.matcher(word, inventory).match_at(start) is some(bindings)
+        and any output in @outputs {
+          output.asks_for(
+            missing.choices,
+            word.sounds[start..start + @pattern.target.size],
+            bindings,
+            inventory,
+          )
+        }
     }
   }
 
+  matcher = @pattern.matcher(word, inventory)
   var edits = List<Edit>()
   for start in 0..word.sounds.size + 1 {
     if edits.last() is some(previous) and start < previous.end { continue }
-    bindings = @pattern.match_at(word, start, inventory) else continue
+    bindings = matcher.match_at(start) else continue
     end = start + @pattern.target.size
     sounds = @outputs.map(output => output.make(word.sounds[start..end], bindings, inventory))
 
