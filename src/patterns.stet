@@ -492,6 +492,11 @@ fn Search.follow(self, terms: [Term], direction: Direction, take from: Progress)
         }
       }
 
+      // If a star leads here from the way before, it has already gone on from here too.
+      if term is :any_number(item) and done > 0 and @step(item, direction, ways[done - 1]) == way {
+        continue
+      }
+
       @advance(term, direction, way, edit next)
     }
 

@@ -30,6 +30,7 @@ done << 'RULES'
 ∅ > j / _ // V []* _, _ C
 ∅ > $1 / # C$1 C* _ V, V _ C* C$1 #
 ∅ > $1 / # C* C$1 _ V, V _ C$1 C* #
+∅ > $1 / # C$1 C* (V) C* _ V, V _ C* C* C$1 #
 ∅ > j / # C* _ V // _ V []* C$1 h
 RULES
 
