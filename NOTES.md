@@ -22,6 +22,7 @@ None.
 10. Borrowing a word never alters it, or any other word that's already there.
 11. In a result, `$1` is one sound, and so is each member of any list. What can't be read so is
     refused.
+12. Words with different sounds are never printed alike.
 
 ## Other rules that a user would notice
 - Only the first mistake in a file is reported, by line and column, and nothing else is printed.
@@ -67,4 +68,7 @@ None.
   that's spelled out needs a nucleus after it in that same part.
 - A table's cell adds a meaning that differs from the first in any way, even just in case. It does
   so after a `?` too.
-- A letter with an accent is the same however it's encoded.
+- A letter with an accent is the same however it's encoded. An accent that's a sound is only split
+  from its letter if the letter can't be read otherwise. That's so in rules too, even after a class.
+- Accents above and below one letter have no order, and are read from below. So `a` with a tilde and
+  then a dot below needs a dot between the two, if each is a sound.

@@ -108,6 +108,10 @@ A colon can't stand for `ː`. On a `word`, `borrow` or `coin` line, it's a mista
 the meaning has no space after it and another colon follows, outside a comment. So `word pa:do: road`
 is refused, while `word pata:stone` and `word pa: kin: aunt` are fine.
 
+An accent can be a sound of its own. If you declare `a` and the combining tilde, then `pã` is read as
+p, a and the tilde, however it's encoded, and printed with no dot. If you declare `ã` too, `pã` has
+that sound, and the other word is written and printed with a dot before its tilde, as `t.s` is.
+
 ### Coining, shifting and losing words
 
 These three kinds of line go in order of date among themselves. Within a year they come after the
@@ -222,6 +226,7 @@ Besides their examples, the tests compare the program with a plain model that sh
 code (src/model_*.tests). The model makes up whole families at random, with every kind of line, rule
 and setting, and gives the exact output, messages and exit code. It uses eight sounds of one letter
 each, and its files only have mistakes in their rules, quoted names and loans' sources. Other tests
-make up lists and printed words with longer symbols. Accents and the wording of a file's mistakes
-have only examples. test/chains.sh runs thousands of coinages, shifts and losses, and test/loans.sh
-thousands of loans that name their source. test/runaways.sh times rules that never settle.
+make up lists, results and lines with colons, and check that words with longer symbols and separate
+accents read back as they're printed. The wording of a file's other mistakes has only examples.
+test/chains.sh runs thousands of coinages, shifts and losses, and test/loans.sh thousands of loans
+that name their source. test/runaways.sh times rules that never settle.

@@ -1,6 +1,6 @@
-// Reads and prints words in families that declare accents as sounds of their own.
 import unicode
 import ./family_file { FamilyFile, read_family }
+import ./history { derive }
 import ./words { Word }
 
 // The first is always declared, as the nucleus. The accents are a tilde, an acute, a dot below and
@@ -69,4 +69,72 @@ test "a printed word reads back with the same sounds, however it's encoded" (
   for text in [printed, unicode.nfc(printed), unicode.nfd(printed)] {
     expect (text, sounds_of_first_word(read_family("{top}word {text}: x"))) == (text, sounds)
   }
+}
+
+// Returns what the last word becomes, or the mistake. `declared` has the symbols, with spaces.
+fn outcome(declared: Str, lines: Str) -> Text {
+  top = header(declared.words().list()).replace("language", "class V: [v0]\nlanguage")
+  file = read_family(top + lines) catch e { return "{e.column}: {e.message}" }
+  language = file.family.latest
+  entry = language.entries[language.entries.size - 1]
+  :spoken(word) = derive(language, entry, [], none, file.inventory).outcome() else return "?"
+  word.sounds.map(sound => file.inventory.sounds[sound].symbol).join(" ")
+}
+
+fn sounds_in(declared: Str, word: Str) -> Text {
+  composed = outcome(declared, "word {unicode.nfc(word)}: x")
+  expect outcome(declared, "word {unicode.nfd(word)}: x") == composed
+  composed
+}
+
+test "an accent is split from its letter if that lets it be read" {
+  expect sounds_in("a p \u{303}", "pã") == "p a \u{303}"
+  expect sounds_in("a i ai \u{303}", "aĩ") == "ai \u{303}"
+  expect sounds_in("a ch \u{323}", "cḥa") == "ch \u{323} a"
+  expect sounds_in("o õ \u{303} \u{301}", "ṍ") == "õ \u{301}"
+  expect sounds_in("e ê \u{323}", "ệ") == "ê \u{323}"
+  expect sounds_in("a ɔ\u{303} \u{330}", "ɔ\u{303}\u{330}") == "ɔ\u{303} \u{330}"
+  expect sounds_in("a ã ãː i \u{303}", "ãĩãː") == "ã i \u{303} ãː"
+  expect sounds_in("a ãː \u{303}", "ã") == "a \u{303}"
+}
+
+test "a letter that can be read with its accent keeps it" {
+  expect sounds_in("a ã \u{303}", "ã") == "ã"
+  expect sounds_in("a t ts š \u{30c} \u{303}", "tšã") == "t š a \u{303}"
+  expect sounds_in("a ã \u{303} \u{330}", "ã\u{330}") == "ã \u{330}"
+}
+
+test "a mistake names the whole letter, and its column counts an accented letter once" {
+  expect sounds_in("a p \u{303}", "pãá") == "8: `á` isn't a declared sound"
+  expect sounds_in("e \u{323}", "ệ") == "6: `ệ` isn't a declared sound"
+  expect outcome("a \u{303}", "change 1: ã > \{ã}")
+    == "16: `ã` is several sounds, but each member of a list is one"
+}
+
+test "a rule's accents are split too, even from a class" {
+  expect outcome("a o p \u{303}", "word pãpa: x\nchange 1: {each("ã", "Ṽ")} > o") == "p o p a"
+  expect outcome("a n \u{303}", "word an: x\nchange 1: a n > ã") == "a \u{303}"
+}
+
+test "names and meanings keep their accents" {
+  language = read_family("""
+    feature nãsal
+    feature high
+    sound a: []
+    sound \u{303}: [nãsal]
+    sound ãː: [nãsal high]
+    class Nã: [nãsal]
+    nucleus: a
+    language Pã
+    word ã: pão
+    change 1 Nãme: Nã[nãsal] > a
+    change 1: ã > a
+    language Mã from Pã at 1
+    borrow 2 "pão" from Pã: mão
+    coin 3 "mão" + ã: cão
+    """).family.latest
+  expect language.entries.map(entry => entry.meaning) == ["pão", "mão", "cão"]
+  expect language.changes.map(change => change.name) == ["Nãme", "ã > a"]
+  expect language.entries[1].origin is :borrowed(loan) and loan.name == "pão"
+  expect language.entries[2].origin is :coined(coinage) and coinage.parts[0].written == `"mão"`
 }

@@ -22,8 +22,9 @@ pub fn read_family(text: Str) -> FamilyFile {
     // An accented letter is the same sound however the editor encoded it.
     statement = unicode.nfc(written.cut(';').0).replace("\t", " ").replace("\u{a0}", " ")
     if statement.is_blank() { continue }
-    var line = scan.new(statement.trim_end())
-    reader.read_statement(edit line, index + 1) catch e { fail ParseError { ..e, line: index + 1 } }
+    reader.read_line(statement.trim_end(), index + 1) catch e {
+      fail ParseError { ..e, line: index + 1 }
+    }
   }
 
   family = reader.family else {
@@ -62,7 +63,8 @@ type Keyword =
   | change
   | repeat
 
-fn Reader.read_statement(edit self, edit line: Scanner, number: Int) {
+fn Reader.read_line(edit self, statement: Str, number: Int) {
+  var line = scan.new(statement)
   if unicode.char_indices(line.text).first_where(((_, char)) => char.is_unsafe_to_print())
       is some((at, _)) {
     fail line.error_at(at, "there's a control character here")
@@ -74,6 +76,34 @@ fn Reader.read_statement(edit self, edit line: Scanner, number: Int) {
     fail line.error_at(start, "expected one of {choices}, or `;` for a comment")
   }
 
+  // Accents are only split for the sake of sounds. So each name, meaning or message that's taken
+  // from this text is put back in NFC.
+  text = line.text_since(0) + @split_accents(keyword, line.rest)
+  var split = scan.new(text)
+  _ = split.eat(line.text_since(0))
+  @read_statement(keyword, start, edit split, number) catch e {
+    column = unicode.nfc(text[..e.offset]).char_count() + 1
+    fail ParseError { ..e, message: unicode.nfc(e.message), column }
+  }
+}
+
+fn Reader.split_accents(self, keyword: Keyword, text: Str) -> Text {
+  match keyword {
+    :word | :borrow | :coin => @names.inventory.alphabet.split_accents(text)
+    :class | :nucleus | :heavy | :onsets | :change | :repeat =>
+      @names.symbols_and_classes().split_accents(text)
+    :feature | :sound | :stress | :language | :shift | :lose => text
+  }
+}
+
+// Reads what follows the keyword at `start`.
+fn Reader.read_statement(
+  edit self,
+  keyword: Keyword,
+  start: Size,
+  edit line: Scanner,
+  number: Int,
+) {
   if edit @family is some(family) {
     read_event(
       @names,
@@ -327,7 +357,7 @@ fn read_coinage(
       marked = parts.size
     }
 
-    parts.push(Part { written: line.text_since(start), source })
+    parts.push(Part { written: unicode.nfc(line.text_since(start)), source })
   }
 
   Coinage { parts, marked }
@@ -358,7 +388,7 @@ fn read_meaning(edit line: Scanner) -> Text {
   line.expect_token(":")
   meaning = line.eat_chars_while(_ => true).trim()
   if meaning.is_empty() { fail line.error("expected the word's meaning") }
-  meaning
+  unicode.nfc(meaning)
 }
 
 // The date is checked first, since a name is looked up by what words mean after the lines above.
@@ -385,7 +415,7 @@ fn read_quoted_name(edit line: Scanner) -> Text {
     fail line.error("expected a word's meaning in quotes, as in \"sun\"")
   }
 
-  name = Text(line.eat_until('"'))
+  name = unicode.nfc(line.eat_until('"'))
   if not line.eat("\"") { fail line.error("expected `\"`") }
   name
 }
@@ -440,7 +470,7 @@ fn read_change(
   name = if title.is_empty() { summary } else { title }
   Change {
     line: number,
-    name,
+    name: unicode.nfc(name),
     home: family.latest.name(),
     year,
     action,

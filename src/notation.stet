@@ -1,6 +1,8 @@
 // Reads the notation for features, sounds and classes, on which the rest of a file builds.
 import bitset { BitSet }
 import scan { Scanner }
+import unicode
+import ./accents { Alphabet }
 import ./patterns { Item, Variable }
 import ./sounds { Feature, Inventory, Sound, SoundId, Taken, Value, find_value, unset, with_values }
 import ./words { Position }
@@ -34,7 +36,7 @@ pub fn read_name(edit line: Scanner, what: Str) -> Text {
   start = token_start(edit line)
   name = line.eat_chars_while(char => is_name_char(char))
   if name.is_empty() or name.starts_with("-") { fail line.error_at(start, "expected {what}") }
-  name
+  unicode.nfc(name)
 }
 
 // Reads `voiced`, or `place: labial velar`.
@@ -111,9 +113,16 @@ fn Names.read_new_symbol(self, edit line: Scanner) -> Text {
   symbol
 }
 
+// Has all that `read_named` looks for.
+pub fn Names.symbols_and_classes(self) -> Alphabet {
+  var all = copy @inventory.alphabet
+  for name, _ in @classes { all.add(name) }
+  all
+}
+
 // Reads the longest declared symbol that comes next.
 pub fn Names.read_symbol(self, edit line: Scanner) -> SoundId {
-  sound = @inventory.longest_sound(line.rest) else {
+  sound = @inventory.alphabet.longest(line.rest) else {
     next = line.peek() else fail line.error("expected a sound")
     if not is_name_char(next) or next is '_' | '-' { fail line.error("expected a sound") }
     fail line.error("`{next}` isn't a declared sound")
@@ -127,7 +136,7 @@ pub fn Names.read_symbol(self, edit line: Scanner) -> SoundId {
 pub fn Names.read_named(self, edit line: Scanner) -> Class {
   if line.eat("\{") { return @read_list(edit line) }
   sound_size =
-    @inventory.longest_sound(line.rest).map(id => @inventory.sounds[id].symbol.size) else 0
+    @inventory.alphabet.longest(line.rest).map(id => @inventory.sounds[id].symbol.size) else 0
   longer = @classes.keys().filter(name => name.size > sound_size and line.rest.starts_with(name))
   if longer.max_by(name => name.size) is some(name) {
     _ = line.eat(name)

@@ -1,5 +1,6 @@
 // The features and the sounds that a family declares. A sound is nothing but a symbol for one
 // combination of features.
+import ./accents { Alphabet }
 
 // A position in an Inventory's sounds.
 pub type SoundId = Size
@@ -21,14 +22,19 @@ pub data Undeclared { source: SoundId, choices: List<Size> }
 // The declared sound that already has a new one's symbol or features.
 pub data Taken { by: SoundId }
 
-pub type Inventory { pub readonly features: List<Feature>, pub readonly sounds: List<Sound> }
+// `alphabet` has each sound's symbol, in the same order.
+pub type Inventory {
+  pub readonly features: List<Feature>,
+  pub readonly sounds: List<Sound>,
+  pub readonly alphabet: Alphabet,
+}
   // Features never leave a choice between two sounds.
   claim every i in 0..@sounds.size {
     every j in 0..i { @sounds[i].choices != @sounds[j].choices }
   }
 
 pub fn Inventory.new(take features: List<Feature>) -> Inventory {
-  Inventory { features, sounds: [] }
+  Inventory { features, sounds: [], alphabet: Alphabet() }
 }
 
 pub fn Inventory.add_feature(edit self, take feature: Feature) {
@@ -40,6 +46,7 @@ pub fn Inventory.add_feature(edit self, take feature: Feature) {
 pub fn Inventory.declare(edit self, take sound: Sound) {
   clash = @sounds.find_where(had => had.symbol == sound.symbol or had.choices == sound.choices)
   if clash is some(by) { fail Taken { by } }
+  @alphabet.add(sound.symbol)
   @sounds.push(sound)
 }
 
@@ -78,19 +85,6 @@ pub fn Inventory.alter(self, source: SoundId, values: [Value]) -> SoundId {
 
   choices = with_values(@sounds[source].choices, values)
   @sounds.find_where(sound => sound.choices == choices) else fail Undeclared { source, choices }
-}
-
-// Returns the sound with the longest symbol that begins the text.
-pub fn Inventory.longest_sound(self, text: Str) -> SoundId? {
-  var longest: SoundId? = none, size = 0
-  for id, sound in @sounds {
-    if sound.symbol.size > size and text.starts_with(sound.symbol) {
-      longest = id
-      size = sound.symbol.size
-    }
-  }
-
-  longest
 }
 
 // Looks up a value by its name, such as labial or voiced.

@@ -90,12 +90,14 @@ pub fn Word.spell(self, inventory: Inventory) -> Text {
   text
 }
 
-// As in a file, a dot parts symbols that would be read as a longer one.
+// As in a file, a dot parts symbols that would be read as others.
 fn add_symbols(edit text: Text, sounds: [SoundId], inventory: Inventory) {
   start = text.size
-  for sound in reverse sounds {
+  for at, sound in reverse sounds {
     symbol = inventory.sounds[sound].symbol
     text.insert(start, symbol)
-    if inventory.longest_sound(text[start..]) != sound { text.insert(start + symbol.size, ".") }
+    if not inventory.alphabet.reads_as(text[start..], sounds[at..]) {
+      text.insert(start + symbol.size, ".")
+    }
   }
 }
