@@ -268,7 +268,6 @@ fn Search.chart_side(self, terms: [Term], direction: Direction) -> SideChart {
 
   var may_fit = List.filled(@word.sounds.size + 1, true), is_certain = true
   for index, term in reverse terms {
-    invariant may_fit.size == @word.sounds.size + 1
     invariant every from in 0..may_fit.size {
       every full: Bindings {
         if any to: Size { @reaches(terms, direction, from, to, full) } {
@@ -322,8 +321,6 @@ fn Search.chart_term(self, term: Term, direction: Direction, ends: [Bool]) -> Li
     :any_number(item) => {
       var starts = copy ends
       for distance in 0..ends.size {
-        invariant starts.size == ends.size
-
         // The gaps that are nearer to the word's edge are done, and the rest are as they were.
         invariant every from in 0..ends.size {
           if (if direction is :left { from } else { ends.size - 1 - from }) >= distance {
