@@ -104,13 +104,13 @@ Then come the languages, each followed by what happens in it. Years may be negat
 | `lose 700 "sun"` | The end of a word. |
 | `stress 500: first`, `onsets 500: C` | A new setting, which also restresses or redivides every word. |
 
-A colon can't stand for `ː`. On a `word`, `borrow` or `coin` line, it's a mistake if the colon before
-the meaning has no space after it and another colon follows, outside a comment. So `word pa:do: road`
-is refused, while `word pata:stone` and `word pa: kin: aunt` are fine.
+A colon can't stand for `ː`. On a `word`, `borrow` or `coin` line, it's a mistake if the colon
+before the meaning has no space after it and another colon follows, outside a comment. So
+`word pa:do: road` is refused, while `word pata:stone` and `word pa: kin: aunt` are fine.
 
-An accent can be a sound of its own. If you declare `a` and the combining tilde, then `pã` is read as
-p, a and the tilde, however it's encoded, and printed with no dot. If you declare `ã` too, `pã` has
-that sound, and the other word is written and printed with a dot before its tilde, as `t.s` is.
+An accent can be a sound of its own. If you declare `a` and the combining tilde, then `pã` is read
+as p, a and the tilde, however it's encoded, and printed with no dot. If you declare `ã` too, `pã`
+has that sound, and the other word is written and printed with a dot before its tilde, as `t.s` is.
 
 ### Coining, shifting and losing words
 

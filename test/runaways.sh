@@ -1,7 +1,7 @@
 #!/bin/sh
 # Runs rules that never settle, with stars in each place that they can be. The words are long, so a
-# rule that goes over a star's sounds afresh at each place takes about a minute or more. Otherwise it
-# takes less than a second, and the time limit leaves room for a busy machine.
+# rule that goes over a star's sounds afresh at each place runs out of time. Otherwise it takes
+# about a second at most, and the time limit leaves room for a busy machine.
 set -eu
 
 {
