@@ -1,19 +1,6 @@
 // Runs the real main on families whose loans name the word that they're taken from.
-import server/scenarios { CommandResult, run_command }
-import ./main
-import ./samples
-
-fn run(languages: Str, arguments: Str) -> CommandResult {
-  var outcome = CommandResult {}
-  file = samples.header() + languages
-  scenarios.run(main.main, autostart: false, files: [("family", file)], () => {
-    outcome = run_command("family {arguments}")
-  })
-
-  outcome
-}
-
-fn printed(text: Str) -> CommandResult { CommandResult { stdout: "{text}\n" } }
+import server/scenarios
+import ./command { printed, run }
 
 // The last word leads back through a loan, a coinage, a loan and a coinage.
 const relay = """

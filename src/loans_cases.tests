@@ -1,37 +1,6 @@
 // The cases that came with the ticket for loans that name their source.
-import server/scenarios { CommandResult, run_command }
-import ./main
-
-const header = """
-  feature kind: consonant vowel
-  feature place: labial dental
-  feature manner: stop affricate fricative nasal
-  feature height: high low
-  feature voiced
-  sound p: [consonant labial stop]
-  sound t: p[dental]
-  sound b: p[voiced]
-  sound d: t[voiced]
-  sound s: t[fricative]
-  sound ts: t[affricate]
-  sound n: d[nasal]
-  sound a: [vowel low]
-  sound i: [vowel high]
-  class C: [consonant]
-  class V: [vowel]
-  nucleus: V
-  stress: penult
-  """
-
-fn run(languages: Str, arguments: Str) -> CommandResult {
-  var outcome = CommandResult {}
-  file = "{header}\n{languages}"
-  scenarios.run(main.main, autostart: false, files: [("family.txt", file)], () => {
-    outcome = run_command("family.txt {arguments}")
-  })
-
-  outcome
-}
+import server/scenarios
+import ./command { printed, run }
 
 test "a loan joins the three reports, beside the word that was inherited" with scenarios {
   family = """
@@ -44,9 +13,7 @@ test "a loan joins the three reports, beside the word that was inherited" with s
     borrow 400 "stone" from Old: gem
     change 600 Affrication: t > ts / V _ V
     """
-  outcome = run(family, "")
-  expect outcome.exit_code == 0 and outcome.stderr == ""
-  expect outcome.stdout == """
+  expect run(family, "") == printed("""
     == Related words ==
     meaning  Old     West
     stone    ˈpa.ta  ˈpad
@@ -73,8 +40,8 @@ test "a loan joins the three reports, beside the word that was inherited" with s
     Old
       no words sound alike
     West
-      no words sound alike\n
-    """
+      no words sound alike
+    """)
 }
 
 test "a loan takes the source's form at the end of its year" with scenarios {
@@ -89,9 +56,7 @@ test "a loan takes the source's form at the end of its year" with scenarios {
     borrow 299 "stone" from Old: flint
     borrow 300 "STONE" from Old: gem
     """
-  outcome = run(family, "history flint gem marble -l West")
-  expect outcome.exit_code == 0 and outcome.stderr == ""
-  expect outcome.stdout == """
+  expect run(family, "history flint gem marble -l West") == printed("""
     marble
       West  500  ˈba.ti  borrowed from Old ˈba.ti "stone"
 
@@ -99,8 +64,8 @@ test "a loan takes the source's form at the end of its year" with scenarios {
       West  299  ˈpa.ta  borrowed from Old ˈpa.ta "stone"
 
     gem
-      West  300  ˈpa.ti  borrowed from Old ˈpa.ti "STONE"\n
-    """
+      West  300  ˈpa.ti  borrowed from Old ˈpa.ti "STONE"
+    """)
 }
 
 test "the borrower stresses a loan, unless it's marked" with scenarios {
@@ -113,9 +78,7 @@ test "the borrower stresses a loan, unless it's marked" with scenarios {
     borrow 300 "stone" from Old: gem
     borrow 300 ˈ"stone" from Old: marble
     """
-  outcome = run(family, "")
-  expect outcome.exit_code == 0 and outcome.stderr == ""
-  expect outcome.stdout == """
+  expect run(family, "") == printed("""
     == Related words ==
     meaning  Old     West
     stone    ˈpa.ta  paˈta
@@ -144,8 +107,8 @@ test "the borrower stresses a loan, unless it's marked" with scenarios {
     Old
       no words sound alike
     West
-      paˈta  stone = gem, since "gem" was borrowed\n
-    """
+      paˈta  stone = gem, since "gem" was borrowed
+    """)
 }
 
 test "a name goes by the source's words and meanings" with scenarios {
@@ -162,17 +125,15 @@ test "a name goes by the source's words and meanings" with scenarios {
     coin 350 "feast" + na: guest
     change 400 Apocope: V[-stressed] > ∅ / _ #
     """
-  outcome = run(family, "table")
-  expect outcome.exit_code == 0 and outcome.stderr == ""
-  expect outcome.stdout == """
+  expect run(family, "table") == printed("""
     meaning  Old                     West
     stone    ˈpa.ta                  ˈpat
     sun      ˈsi.ni "day, daylight"  †
     noon     siˈni.ti                -       coined by Old in 250
     feast    -                       ˈsin    borrowed by West from Old in 300
     lunch    -                       siˈnit  borrowed by West from Old in 300
-    guest    -                       siˈnin  coined by West in 350\n
-    """
+    guest    -                       siˈnin  coined by West in 350
+    """)
 }
 
 test "a branch inherits a loan, and may borrow from any ancestor" with scenarios {
@@ -190,9 +151,7 @@ test "a branch inherits a loan, and may borrow from any ancestor" with scenarios
     borrow 500 "sun" from Old: halo
     change 600 Voicing: p > b
     """
-  outcome = run(family, "history gem bead halo -l Cape")
-  expect outcome.exit_code == 0 and outcome.stderr == ""
-  expect outcome.stdout == """
+  expect run(family, "history gem bead halo -l Cape") == printed("""
     gem
       West  450  ˈpa.ta  borrowed from Old ˈpa.ta "stone"
       Cape  460  ˈpa.ta  from West
@@ -203,8 +162,8 @@ test "a branch inherits a loan, and may borrow from any ancestor" with scenarios
             600  ˈba.ti  Voicing
 
     halo
-      Cape  500  ˈsi.ni  borrowed from Old ˈsi.ni "sun"\n
-    """
+      Cape  500  ˈsi.ni  borrowed from Old ˈsi.ni "sun"
+    """)
 }
 
 test "a source that has stopped is reported, though its language isn't shown" with scenarios {
@@ -236,7 +195,7 @@ test "a word that the source has lost is a mistake" with scenarios {
     borrow 300 "stone" from Old: gem
     """
   outcome = run(family, "table")
-  expect outcome.exit_code == 2 and outcome.stderr.contains("family.txt:24:")
+  expect outcome.exit_code == 2 and outcome.stderr.contains("family:39:")
   expect outcome.stdout == ""
 }
 
@@ -249,6 +208,6 @@ test "a source that isn't in the file is a mistake" with scenarios {
     borrow 300 "stone" from Latin: gem
     """
   outcome = run(family, "table")
-  expect outcome.exit_code == 2 and outcome.stderr.contains("family.txt:23:")
+  expect outcome.exit_code == 2 and outcome.stderr.contains("family:38:")
   expect outcome.stdout == ""
 }

@@ -1,8 +1,8 @@
-// These tests run the real main on a simulated machine.
+// Runs the command for its options, its three reports and its exit codes, and against the model.
 import random
 import server/scenarios { CommandResult, run_command, start_command }
+import ./command { printed, refused, run, run_file, with_file }
 import ./model_family { draw_family }
-import ./samples
 
 const river: Str = embed "../examples/river.txt"
 
@@ -29,144 +29,108 @@ const gaps = """
   language Coast from West at 400
   """
 
-fn with_tool(scene: fn()) {
-  header = samples.header()
-  small_file = header + small
-  gaps_file = header + gaps
-  files: List<(Str, [u8])> = [
-    ("river", river),
-    ("small", small_file),
-    ("gaps", gaps_file),
-    ("accent", "sound a: []\nnucleus: a\nlanguage Se\u{301}\n"),
-    ("wrong", "feature voiced\nsound b: [voised]\n"),
-  ]
-  scenarios.run(main, autostart: false, files: files, scene)
-}
-
-fn printed(text: Str) -> CommandResult { CommandResult { stdout: "{text}\n" } }
-
-fn refused(message: Str) -> CommandResult {
-  CommandResult { exit_code: 2, stderr: "centuries: {message}\n" }
-}
-
 test "related words are side by side" with scenarios {
-  with_tool(() => {
-    expect run_command("small table") == printed("""
-      meaning  Old     West     East
-      stone    ˈpa.te  ˈpa.da   ˈpa.ta
-      foot     ˈpa.de  ˈpa.da   ˈpa.da
-      sail     -       ˈtsi.ta  -       borrowed by West in 300
-      """)
-  })
+  expect run(small, "table") == printed("""
+    meaning  Old     West     East
+    stone    ˈpa.te  ˈpa.da   ˈpa.ta
+    foot     ˈpa.de  ˈpa.da   ˈpa.da
+    sail     -       ˈtsi.ta  -       borrowed by West in 300
+    """)
 }
 
 test "the languages and the year can be chosen" with scenarios {
-  with_tool(() => {
-    expect run_command("small table -l East -l West --at 299") == printed("""
-      meaning  East    West
-      stone    ˈpa.ta  ˈpa.da
-      foot     ˈpa.da  ˈpa.da
-      """)
-    expect run_command("small table --at -5")
-      == printed("meaning  Old\nstone    ˈpa.ta\nfoot     ˈpa.da")
-  })
+  expect run(small, "table -l East -l West --at 299") == printed("""
+    meaning  East    West
+    stone    ˈpa.ta  ˈpa.da
+    foot     ˈpa.da  ˈpa.da
+    """)
+  expect run(small, "table --at -5") == printed("meaning  Old\nstone    ˈpa.ta\nfoot     ˈpa.da")
 }
 
 test "a language is found however its accents are encoded" with scenarios {
-  with_tool(() => {
-    name = each("Se\u{301}", "S\u{e9}")
-    expect run_command("accent table -l {name}") == printed("meaning  S\u{e9}")
-  })
+  name = each("Se\u{301}", "S\u{e9}")
+  expect run_file("sound a: []\nnucleus: a\nlanguage Se\u{301}\n", "table -l {name}")
+    == printed("meaning  S\u{e9}")
 }
 
 test "stopped words are marked and reported once, and the run fails" with scenarios {
-  with_tool(() => {
-    expect run_command("gaps table") == CommandResult {
-      exit_code: 1,
-      stdout: """
-        meaning  Old     West  Coast
-        ash      ˈa.tsa  ?     ?
-        water    ˈa.pa   ?     ?
-        ant      ˈi.tsi  ?     ?\n
-        """,
-      stderr: "centuries: gaps:39: Lenition (West, 200) turns ts into "
-        + "[consonant dental affricate voiced], which is no declared sound; "
-        + "it stopped \"ash\", \"ant\"\n"
-        + "centuries: gaps:40: Echo (West, 300) repeats without settling; it stopped \"water\"\n",
-    }
+  expect run(gaps, "table") == CommandResult {
+    exit_code: 1,
+    stdout: """
+      meaning  Old     West  Coast
+      ash      ˈa.tsa  ?     ?
+      water    ˈa.pa   ?     ?
+      ant      ˈi.tsi  ?     ?\n
+      """,
+    stderr: "centuries: family:39: Lenition (West, 200) turns ts into "
+      + "[consonant dental affricate voiced], which is no declared sound; "
+      + "it stopped \"ash\", \"ant\"\n"
+      + "centuries: family:40: Echo (West, 300) repeats without settling; it stopped \"water\"\n",
+  }
 
-    expect run_command("gaps -l Old").exit_code == 0
-  })
+  expect run(gaps, "-l Old").exit_code == 0
 }
 
 test "a history has each step, under the language that took it" with scenarios {
-  with_tool(() => {
-    expect run_command("small history sail Stone") == printed("""
-      stone
-        Old        ˈpa.ta
-              300  ˈpa.te  Raising
-        West  100  ˈpa.ta  from Old
-              200  ˈpa.da  Lenition
-        East  100  ˈpa.ta  from Old
+  expect run(small, "history sail Stone") == printed("""
+    stone
+      Old        ˈpa.ta
+            300  ˈpa.te  Raising
+      West  100  ˈpa.ta  from Old
+            200  ˈpa.da  Lenition
+      East  100  ˈpa.ta  from Old
 
-      sail
-        West  300  ˈki.ta   borrowed
-              400  ˈtsi.ta  k > ts / _ i
-      """)
-    expect run_command("small history king") == refused("no word means \"king\"")
-  })
+    sail
+      West  300  ˈki.ta   borrowed
+            400  ˈtsi.ta  k > ts / _ i
+    """)
+  expect run(small, "history king") == refused("no word means \"king\"")
 }
 
 test "one language's history goes back to the start, and says where a word stopped" with scenarios {
-  with_tool(() => {
-    run = run_command("gaps history water -l Coast")
-    expect run.stdout == """
-      water
-        Old         ˈa.pa
-        West   100  ˈa.pa  from Old
-               200  ˈa.ba  Lenition
-               300  ?      Echo repeats without settling
-        Coast  400  ?      from West\n
-      """
-    expect run.exit_code == 1 and run.stderr.lines().size == 1
-  })
+  outcome = run(gaps, "history water -l Coast")
+  expect outcome.stdout == """
+    water
+      Old         ˈa.pa
+      West   100  ˈa.pa  from Old
+             200  ˈa.ba  Lenition
+             300  ?      Echo repeats without settling
+      Coast  400  ?      from West\n
+    """
+  expect outcome.exit_code == 1 and outcome.stderr.lines().size == 1
 }
 
 test "words that sound alike are listed for each language" with scenarios {
-  with_tool(() => {
-    expect run_command("small homophones") == printed("""
-      Old
-        no words sound alike
-      West
-        ˈpa.da  stone = foot, since Lenition (West, 200)
-      East
-        no words sound alike
-      """)
-  })
+  expect run(small, "homophones") == printed("""
+    Old
+      no words sound alike
+    West
+      ˈpa.da  stone = foot, since Lenition (West, 200)
+    East
+      no words sound alike
+    """)
 }
 
 test "with no command, all three reports are printed" with scenarios {
-  with_tool(() => {
-    parts = ["table", "history", "homophones"].map(view => run_command("river {view}").stdout)
-    expect run_command("river").stdout
-      == "== Related words ==\n{parts[0]}\n"
-        + "== Histories ==\n{parts[1]}\n== Words that sound alike ==\n{parts[2]}"
-  })
+  parts = ["table", "history", "homophones"].map(view => run_file(river, view).stdout)
+  expect run_file(river, "").stdout
+    == "== Related words ==\n{parts[0]}\n"
+      + "== Histories ==\n{parts[1]}\n== Words that sound alike ==\n{parts[2]}"
 }
 
 fn compare_with_model(seed: u64, has_turns: Bool = false, has_sources: Bool = false) {
   var rng = random.new(seed)
   family = draw_family(edit rng, has_turns, has_sources)
   request = family.draw_request(edit rng)
-  scenarios.run(main, autostart: false, files: [("family", family.file)], () => {
-    run = run_command(request.arguments())
+  with_file(family.file, () => {
+    outcome = run_command(request.arguments())
     if family.mistake is some(mistake) {
-      expect run.exit_code == 2 and run.stdout == ""
-      expect run.stderr.starts_with("centuries: family:{mistake.line}:")
-      expect run.stderr.contains(mistake.says)
+      expect outcome.exit_code == 2 and outcome.stdout == ""
+      expect outcome.stderr.starts_with("centuries: family:{mistake.line}:")
+      expect outcome.stderr.contains(mistake.says)
     } else {
       (stdout, stderr, exit_code) = family.output(request)
-      expect run == CommandResult { exit_code, stdout, stderr }
+      expect outcome == CommandResult { exit_code, stdout, stderr }
     }
   })
 }
@@ -192,22 +156,24 @@ test "the model keeps up with a word that grows" with scenarios {
 }
 
 test "a wrong file or command line prints nothing but the reason" with scenarios {
-  with_tool(() => {
-    expect run_command("wrong") == refused("wrong:2:11: `voised` isn't a feature")
+  expect run_file("feature voiced\nsound b: [voised]\n", "")
+    == refused("family:2:11: `voised` isn't a feature")
+  with_file("", () => {
     expect run_command("x") == refused("x: no such file or folder")
-    expect run_command("small cognates").exit_code == 2
-    expect run_command("small -l North") == refused("there's no language named North")
-    expect run_command("small -l West --at 99") == refused("West hasn't split off yet in 99")
   })
+
+  expect run(small, "cognates").exit_code == 2
+  expect run(small, "-l North") == refused("there's no language named North")
+  expect run(small, "-l West --at 99") == refused("West hasn't split off yet in 99")
 }
 
 test "the example runs without a problem" with scenarios {
-  with_tool(() => { expect run_command("river").exit_code == 0 })
+  expect run_file(river, "").exit_code == 0
 }
 
 test "a reader that goes away ends the tool with 141" with scenarios {
-  with_tool(() => {
-    process = start_command("river")
+  with_file(river, () => {
+    process = start_command("family")
     process.close_output()
     expect process.wait_for_exit(1m) == 141
   })

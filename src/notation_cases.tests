@@ -1,71 +1,42 @@
 // The cases that came with the ticket about notation that could be misread.
-import server/scenarios { CommandResult, run_command }
-import ./main
-
-const header = """
-  feature kind: consonant vowel
-  feature place: labial dental
-  feature manner: stop affricate fricative nasal
-  feature height: high low
-  feature voiced
-  sound p: [consonant labial stop]
-  sound t: p[dental]
-  sound b: p[voiced]
-  sound d: t[voiced]
-  sound s: t[fricative]
-  sound ts: t[affricate]
-  sound n: d[nasal]
-  sound a: [vowel low]
-  sound i: [vowel high]
-  class C: [consonant]
-  class V: [vowel]
-  nucleus: V
-  stress: penult
-  language Old\n
-  """
-
-fn run(file: Str, arguments: Str) -> CommandResult {
-  var outcome = CommandResult {}
-  scenarios.run(main.main, autostart: false, files: [("family.txt", file)], () => {
-    outcome = run_command("family.txt {arguments}")
-  })
-
-  outcome
-}
-
-fn refused(message: Str) -> CommandResult {
-  CommandResult { exit_code: 2, stderr: "centuries: family.txt:{message}\n" }
-}
+import server/scenarios
+import ./command { printed, refused, run, run_file }
+import ./samples
 
 test "a result's variable can't touch a class or brackets before it" with scenarios {
   advice = "in a result, `$1` can't touch what's before it; write `$1` alone for that sound, "
     + "`$1[fricative]` to alter it, or put a space before it for two sounds"
-  top = each(header, header.replace("C: [consonant]", `C: {p t}`)) + "word atta: father\n"
-  expect run(top + "change 1: C$1 C$1 > C$1\n", "table") == refused("21:22: {advice}")
-  expect run(top + "change 1: [stop]$1 $1 > [fricative]$1\n", "table") == refused("21:36: {advice}")
+  consonants = each("C: [consonant]", `C: {p t}`)
+  top = samples.header().replace("C: [consonant]", consonants) + "language Old\nword atta: father\n"
+  expect run_file(top + "change 1: C$1 C$1 > C$1\n", "table") == refused("family:36:22: {advice}")
+  expect run_file(top + "change 1: [stop]$1 $1 > [fricative]$1\n", "table")
+    == refused("family:36:36: {advice}")
 }
 
 test "a colon that's typed for a length mark is refused" with scenarios {
   advice = "this colon ends the word, but another follows; write `ː` for a long sound, "
     + "or put a space before the meaning"
-  expect run(header + "word pa: father\nword pa:da: road\n", "homophones")
-    == refused("21:8: {advice}")
-  expect run(header + "word pata: stone\ncoin 20 \"stone\" + ta:n: wall\n", "table")
-    == refused("21:21: {advice}")
+  expect run("language Old\nword pa: father\nword pa:da: road\n", "homophones")
+    == refused("family:36:8: {advice}")
+  expect run("language Old\nword pata: stone\ncoin 20 \"stone\" + ta:n: wall\n", "table")
+    == refused("family:36:21: {advice}")
 }
 
 test "a cluster in a list is refused" with scenarios {
   advice = "is several sounds, but each member of a list is one"
-  expect run(header + "word asta: spear\nword asa: wing\nchange 1: \{s t, s p} > n\n", "table")
-    == refused("22:12: `s t` {advice}")
-  expect run(header + "word pata: stone\nword pita: bread\nchange 1: \{a i} > \{ia}\n", "table")
-    == refused("22:20: `ia` {advice}")
-  expect run(header + "word pata: stone\nchange 1: \{a} > \{ia}\n", "table")
-    == refused("21:18: `ia` {advice}")
+  expect run("language Old\nword asta: spear\nword asa: wing\nchange 1: \{s t, s p} > n\n", "table")
+    == refused("family:37:12: `s t` {advice}")
+  expect run(
+    "language Old\nword pata: stone\nword pita: bread\nchange 1: \{a i} > \{ia}\n",
+    "table",
+  ) == refused("family:37:20: `ia` {advice}")
+  expect run("language Old\nword pata: stone\nchange 1: \{a} > \{ia}\n", "table")
+    == refused("family:36:18: `ia` {advice}")
 }
 
 test "notation that's close to those mistakes is read as it's meant" with scenarios {
-  file = header + """
+  family = """
+    language Old
     word atta:father ; note: a nursery word
     word ipa: kin: aunt
     word anti: sun
@@ -74,25 +45,23 @@ test "notation that's close to those mistakes is read as it's meant" with scenar
     change 3 Voicing: \{p, t} > \{b, d} / V _ V
     change 4 Loss: \{[stop, voiced] s} > ∅ / V _ V\n
     """
-  expect run(file, "history") == CommandResult {
-    stdout: """
-      father
-        Old     ˈat.ta
-             1  ˈa.sa   Softening
-             4  ˈa.a    Loss
+  expect run(family, "history") == printed("""
+    father
+      Old     ˈat.ta
+           1  ˈa.sa   Softening
+           4  ˈa.a    Loss
 
-      kin: aunt
-        Old     ˈi.pa
-             3  ˈi.ba  Voicing
-             4  ˈi.a   Loss
+    kin: aunt
+      Old     ˈi.pa
+           3  ˈi.ba  Voicing
+           4  ˈi.a   Loss
 
-      sun
-        Old     ˈan.ti
-             2  ˈna.ti  Swap
-             3  ˈna.di  Voicing
-             4  ˈna.i   Loss\n
-      """,
-  }
+    sun
+      Old     ˈan.ti
+           2  ˈna.ti  Swap
+           3  ˈna.di  Voicing
+           4  ˈna.i   Loss
+    """)
 }
 
 test "a letter and a separate accent have a dot if they'd be read as one sound" with scenarios {
@@ -114,37 +83,35 @@ test "a letter and a separate accent have a dot if they'd be read as one sound" 
     word pap: road
     change 1 Nasalization: p > \u{303} / a _\n
     """
-  expect run(file, "") == CommandResult {
-    stdout: """
-      == Related words ==
-      meaning  Old
-      bread    p\u{e3}
-      foot     pa.\u{303}
-      sun      pi\u{303}
-      moon     pi\u{303}
-      road     pa.\u{303}
+  expect run_file(file, "") == printed("""
+    == Related words ==
+    meaning  Old
+    bread    p\u{e3}
+    foot     pa.\u{303}
+    sun      pi\u{303}
+    moon     pi\u{303}
+    road     pa.\u{303}
 
-      == Histories ==
-      bread
-        Old    p\u{e3}
+    == Histories ==
+    bread
+      Old    p\u{e3}
 
-      foot
-        Old    pa.\u{303}
+    foot
+      Old    pa.\u{303}
 
-      sun
-        Old    pi\u{303}
+    sun
+      Old    pi\u{303}
 
-      moon
-        Old    pi\u{303}
+    moon
+      Old    pi\u{303}
 
-      road
-        Old     pap
-             1  pa.\u{303}  Nasalization
+    road
+      Old     pap
+           1  pa.\u{303}  Nasalization
 
-      == Words that sound alike ==
-      Old
-        pa.\u{303}  foot = road, since Nasalization (Old, 1)
-        pi\u{303}   sun = moon, from the start\n
-      """,
-  }
+    == Words that sound alike ==
+    Old
+      pa.\u{303}  foot = road, since Nasalization (Old, 1)
+      pi\u{303}   sun = moon, from the start
+    """)
 }

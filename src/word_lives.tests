@@ -1,19 +1,6 @@
 // Runs the real main on families whose words are coined, shift their meaning or are lost.
-import server/scenarios { CommandResult, run_command }
-import ./main
-import ./samples
-
-fn run(languages: Str, arguments: Str) -> CommandResult {
-  var outcome = CommandResult {}
-  file = samples.header() + languages
-  scenarios.run(main.main, autostart: false, files: [("family", file)], () => {
-    outcome = run_command("family {arguments}")
-  })
-
-  outcome
-}
-
-fn printed(text: Str) -> CommandResult { CommandResult { stdout: "{text}\n" } }
+import server/scenarios
+import ./command { printed, refused, run }
 
 const shifts = """
   language Old
@@ -58,7 +45,7 @@ test "a history has each shift after its year's changes, and is found by any mea
 
 test "a meaning that's only in another language or a later year finds nothing" with scenarios {
   expect run(shifts, "history child {each("-l West -l East", "--at 399")}")
-    == CommandResult { exit_code: 2, stderr: "centuries: no word means \"child\"\n" }
+    == refused("no word means \"child\"")
 }
 
 test "words that sound alike go by what they mean at the time shown" with scenarios {

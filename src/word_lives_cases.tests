@@ -1,37 +1,6 @@
 // The cases that came with the ticket for coining, shifting and losing words.
-import server/scenarios { CommandResult, run_command }
-import ./main
-
-const header = """
-  feature kind: consonant vowel
-  feature place: labial dental
-  feature manner: stop affricate fricative nasal
-  feature height: high low
-  feature voiced
-  sound p: [consonant labial stop]
-  sound t: p[dental]
-  sound b: p[voiced]
-  sound d: t[voiced]
-  sound s: t[fricative]
-  sound ts: t[affricate]
-  sound n: d[nasal]
-  sound a: [vowel low]
-  sound i: [vowel high]
-  class C: [consonant]
-  class V: [vowel]
-  nucleus: V
-  stress: penult
-  """
-
-fn run(languages: Str, arguments: Str) -> CommandResult {
-  var outcome = CommandResult {}
-  file = "{header}\n{languages}"
-  scenarios.run(main.main, autostart: false, files: [("family.txt", file)], () => {
-    outcome = run_command("family.txt {arguments}")
-  })
-
-  outcome
-}
+import server/scenarios
+import ./command { printed, run }
 
 const compounds = """
   language Old
@@ -49,9 +18,7 @@ const compounds = """
   """
 
 test "coinages join the three reports" with scenarios {
-  outcome = run(compounds, "")
-  expect outcome.exit_code == 0 and outcome.stderr == ""
-  expect outcome.stdout == """
+  expect run(compounds, "") == printed("""
     == Related words ==
     meaning  Old     West       East
     stone    ˈpa.ta  ˈpad       ˈpa.ta
@@ -96,8 +63,8 @@ test "coinages join the three reports" with scenarios {
     West
       ˈsin  sun = ray, since Clipping (West, 500)
     East
-      no words sound alike\n
-    """
+      no words sound alike
+    """)
 }
 
 const stresses = """
@@ -115,9 +82,7 @@ const stresses = """
   """
 
 test "parts are stressed and joined as they're written" with scenarios {
-  outcome = run(stresses, "history")
-  expect outcome.exit_code == 0 and outcome.stderr == ""
-  expect outcome.stdout == """
+  expect run(stresses, "history") == printed("""
     stone
       Old    ˈpat
 
@@ -146,8 +111,8 @@ test "parts are stressed and joined as they're written" with scenarios {
       Old  30  ˈsi.ni.ta.ni.pat.s  coined from "dawn" (ˈsi.ni.ta.ni) + "gravel" (ˈpat.s)
 
     tear
-      Old  30  ˈsi.ni.ta.ni.pat.s  coined from "dew" (ˈsi.ni.ta.ni.pat.s)\n
-    """
+      Old  30  ˈsi.ni.ta.ni.pat.s  coined from "dew" (ˈsi.ni.ta.ni.pat.s)
+    """)
 }
 
 const meanings = """
@@ -168,9 +133,7 @@ const meanings = """
   """
 
 test "shifts and losses join the three reports" with scenarios {
-  outcome = run(meanings, "")
-  expect outcome.exit_code == 0 and outcome.stderr == ""
-  expect outcome.stdout == """
+  expect run(meanings, "") == printed("""
     == Related words ==
     meaning      Old     West         Far             East
     stone        ˈpa.ta  ˈpad "seed"  ˈpa.da "child"  ˈpa.ta
@@ -220,14 +183,12 @@ test "shifts and losses join the three reports" with scenarios {
     Far
       no words sound alike
     East
-      no words sound alike\n
-    """
+      no words sound alike
+    """)
 }
 
 test "a word that's found in one language is shown in all" with scenarios {
-  outcome = run(meanings, "history seed -l Far -l East --at 350")
-  expect outcome.exit_code == 0 and outcome.stderr == ""
-  expect outcome.stdout == """
+  expect run(meanings, "history seed -l Far -l East --at 350") == printed("""
     stone
       Old        ˈpa.ta
       West  100  ˈpa.ta  from Old
@@ -235,8 +196,8 @@ test "a word that's found in one language is shown in all" with scenarios {
             200  ˈpa.da  now means "seed"
       Far   300  ˈpa.da  from West
       Old        ˈpa.ta
-      East  100  ˈpa.ta  from Old\n
-    """
+      East  100  ˈpa.ta  from Old
+    """)
 }
 
 const stops = """
@@ -284,7 +245,7 @@ const stale_name = """
 
 test "a meaning that a word has lost is a mistake" with scenarios {
   outcome = run(stale_name, "table")
-  expect outcome.exit_code == 2 and outcome.stderr.contains("family.txt:23")
+  expect outcome.exit_code == 2 and outcome.stderr.contains("family:38:")
   expect outcome.stdout == ""
 }
 
@@ -299,6 +260,6 @@ const shared_name = """
 
 test "a meaning that two words have is a mistake" with scenarios {
   outcome = run(shared_name, "table")
-  expect outcome.exit_code == 2 and outcome.stderr.contains("family.txt:24")
+  expect outcome.exit_code == 2 and outcome.stderr.contains("family:39:")
   expect outcome.stdout == ""
 }
