@@ -1,4 +1,6 @@
 import unicode
+import server/scenarios
+import ./command { printed, run_file }
 import ./family_file { FamilyFile, read_family }
 import ./history { derive }
 import ./words { Word }
@@ -39,7 +41,7 @@ fn some_symbols(is_declared: [Bool]) -> List<Str> {
   declared
 }
 
-fn header(declared: [Str]) -> Text {
+fn declarations(declared: [Str]) -> Text {
   var values = "", sounds = ""
   for index, symbol in declared {
     values.add(" v{index}")
@@ -62,18 +64,18 @@ test "a printed word reads back with the same sounds, however it's encoded" (
   picks: Picks,
 ) {
   declared = some_symbols(is_declared)
-  top = header(declared)
+  top = declarations(declared)
   file = read_family(top)
   sounds = picks.map(pick => Size(Int(pick) % declared.size))
-  printed = Word(sounds, none, file.family.latest.prosody_after(0)).spell(file.inventory)
-  for text in [printed, unicode.nfc(printed), unicode.nfd(printed)] {
+  spelled = Word(sounds, none, file.family.latest.prosody_after(0)).spell(file.inventory)
+  for text in [spelled, unicode.nfc(spelled), unicode.nfd(spelled)] {
     expect (text, sounds_of_first_word(read_family("{top}word {text}: x"))) == (text, sounds)
   }
 }
 
 // Returns what the last word becomes, or the mistake. `declared` has the symbols, with spaces.
 fn outcome(declared: Str, lines: Str) -> Text {
-  top = header(declared.words().list()).replace("language", "class V: [v0]\nlanguage")
+  top = declarations(declared.words().list()).replace("language", "class V: [v0]\nlanguage")
   file = read_family(top + lines) catch e { return "{e.column}: {e.message}" }
   language = file.family.latest
   entry = language.entries[language.entries.size - 1]
@@ -137,4 +139,56 @@ test "names and meanings keep their accents" {
   expect language.changes.map(change => change.name) == ["Nãme", "ã > a"]
   expect language.entries[1].origin is :borrowed(loan) and loan.name == "pão"
   expect language.entries[2].origin is :coined(coinage) and coinage.parts[0].written == `"mão"`
+}
+
+test "a letter and a separate accent have a dot if they'd be read as one sound" with scenarios {
+  file = """
+    feature kind: consonant vowel mark
+    feature height: high low
+    feature nasal
+    sound p: [consonant]
+    sound a: [vowel low]
+    sound i: [vowel high]
+    sound \u{e3}: a[nasal]
+    sound \u{303}: [mark]
+    nucleus: [vowel]
+    language Old
+    word p\u{e3}: bread
+    word pa.\u{303}: foot
+    word p\u{129}: sun
+    word pi.\u{303}: moon
+    word pap: road
+    change 1 Nasalization: p > \u{303} / a _\n
+    """
+  expect run_file(file, "") == printed("""
+    == Related words ==
+    meaning  Old
+    bread    p\u{e3}
+    foot     pa.\u{303}
+    sun      pi\u{303}
+    moon     pi\u{303}
+    road     pa.\u{303}
+
+    == Histories ==
+    bread
+      Old    p\u{e3}
+
+    foot
+      Old    pa.\u{303}
+
+    sun
+      Old    pi\u{303}
+
+    moon
+      Old    pi\u{303}
+
+    road
+      Old     pap
+           1  pa.\u{303}  Nasalization
+
+    == Words that sound alike ==
+    Old
+      pa.\u{303}  foot = road, since Nasalization (Old, 1)
+      pi\u{303}   sun = moon, from the start
+    """)
 }

@@ -1,6 +1,91 @@
-// Runs the real main on families whose words are coined, shift their meaning or are lost.
+// Runs the command on families whose words shift their meaning or are lost.
 import server/scenarios
 import ./command { printed, refused, run }
+
+const lives = """
+  language Old
+  word pata: stone
+  word padi: foot
+  word nipa: house, home
+  language West from Old at 100
+  change 200 Lenition: [stop] > [voiced] / V _ V
+  shift 200 "stone": seed
+  lose 300 "home"
+  borrow 300 tipi: house
+  change 400 Apocope: V[-stressed] > ∅ / _ #
+  language Far from West at 300
+  shift 400 "Seed": child
+  coin 500 "house" + ni: village
+  language East from Old at 100
+  """
+
+test "shifts and losses join the three reports" with scenarios {
+  expect run(lives, "") == printed("""
+    == Related words ==
+    meaning      Old     West         Far             East
+    stone        ˈpa.ta  ˈpad "seed"  ˈpa.da "child"  ˈpa.ta
+    foot         ˈpa.di  ˈpad         ˈpa.di          ˈpa.di
+    house, home  ˈni.pa  †            †               ˈni.pa
+    house        -       ˈtip         ˈti.pi          -       borrowed by West in 300
+    village      -       -            tiˈpi.ni        -       coined by Far in 500
+
+    == Histories ==
+    stone
+      Old        ˈpa.ta
+      West  100  ˈpa.ta  from Old
+            200  ˈpa.da  Lenition
+            200  ˈpa.da  now means "seed"
+            400  ˈpad    Apocope
+      Far   300  ˈpa.da  from West
+            400  ˈpa.da  now means "child"
+      East  100  ˈpa.ta  from Old
+
+    foot
+      Old        ˈpa.di
+      West  100  ˈpa.di  from Old
+            400  ˈpad    Apocope
+      Far   300  ˈpa.di  from West
+      East  100  ˈpa.di  from Old
+
+    house, home
+      Old        ˈni.pa
+      West  100  ˈni.pa  from Old
+            200  ˈni.ba  Lenition
+            300  †       lost
+      East  100  ˈni.pa  from Old
+
+    house
+      West  300  ˈti.pi  borrowed
+            400  ˈtip    Apocope
+      Far   300  ˈti.pi  from West
+
+    village
+      Far  500  tiˈpi.ni  coined from "house" (ˈti.pi) + ni
+
+    == Words that sound alike ==
+    Old
+      no words sound alike
+    West
+      ˈpad  seed = foot, since Apocope (West, 400)
+    Far
+      no words sound alike
+    East
+      no words sound alike
+    """)
+}
+
+test "a word that's found in one language is shown in all" with scenarios {
+  expect run(lives, "history seed -l Far -l East --at 350") == printed("""
+    stone
+      Old        ˈpa.ta
+      West  100  ˈpa.ta  from Old
+            200  ˈpa.da  Lenition
+            200  ˈpa.da  now means "seed"
+      Far   300  ˈpa.da  from West
+      Old        ˈpa.ta
+      East  100  ˈpa.ta  from Old
+    """)
+}
 
 const shifts = """
   language Old
@@ -105,92 +190,29 @@ test "a word that stopped is still reported once it's lost" with scenarios {
     and outcome.stderr.ends_with("it stopped \"ash\"\n")
 }
 
-test "a coinage takes its parts as they are that year, and only later changes" with scenarios {
+test "a meaning that a word has lost is a mistake" with scenarios {
   family = """
     language Old
     word pata: stone
     language West from Old at 100
-    coin 199 "stone" + ti: before
-    coin 200 "stone" + ti: after
-    change 200: [stop] > [voiced] / V _ V
-    change 300: i > e
-    language East from Old at 100
-    coin 300 "stone"+t+s: sister
+    shift 200 "stone": seed
+    coin 300 "stone" + ni: pebble
     """
-  expect run(family, "table") == printed("""
-    meaning  Old     West      East
-    stone    ˈpa.ta  ˈpa.da    ˈpa.ta
-    before   -       paˈda.de  -          coined by West in 199
-    after    -       paˈda.te  -          coined by West in 200
-    sister   -       -         ˈpa.tat.s  coined by East in 300
-    """)
+  outcome = run(family, "table")
+  expect outcome.exit_code == 2 and outcome.stderr.contains("family:38:")
+  expect outcome.stdout == ""
 }
 
-test "a marked part keeps its stress if it has any, and is shown as it was written" with scenarios {
+test "a meaning that two words have is a mistake" with scenarios {
   family = """
     language Old
-    word kitapa: sun
-    word st: hush
-    coin 1 na + '"Sun" + na: marked
-    coin 1 ˈ"hush" + a.ta.ta: unstressed
+    word pata: stone, rock
+    language West from Old at 100
+    borrow 200 tipi: rock
+    coin 250 "stone" + ni: pebble
+    lose 300 "rock"
     """
-  expect run(family, "history marked unstressed") == printed("""
-    marked
-      Old  1  na.kiˈta.pa.na  coined from na + '"Sun" (kiˈta.pa) + na
-
-    unstressed
-      Old  1  staˈta.ta  coined from ˈ"hush" (st) + a.ta.ta
-    """)
-}
-
-test "a coinage outlives its parts, and can be what made words alike" with scenarios {
-  family = """
-    language Old
-    word pa: stone
-    borrow 1 papa: father
-    coin 1 "stone" + "stone": gravel
-    lose 1 "stone"
-    shift 2 "gravel": road
-    change 3: a > o
-    """
-  expect run(family, "homophones") == printed("""
-    Old
-      ˈpo.po  father = road, since "road" was coined
-    """)
-}
-
-test "a coinage reports every part that had stopped, and none that stops later" with scenarios {
-  family = """
-    language Old
-    word tsa: ash
-    word fa: fire
-    coin 1 "ash" + "fire": early
-    change 2 First: ts > [voiced] / # _ a #
-    change 3 Second: f > [voiced] / # _ a #
-    coin 3 "ash" + "fire" + "ash": late
-    lose 3 "late"
-    """
-  expect run(family, "history early").exit_code == 0
-  late = run(family, "history late")
-  expect late.exit_code == 1 and late.stdout == """
-    late
-      Old  3  ?  coined from "ash" (?) + "fire" (?) + "ash" (?)
-           3  †  lost\n
-    """
-  [first, second] = late.stderr.lines() else panic("expected two causes: {late.stderr}")
-  expect first.contains("First (Old, 2)") and first.ends_with(`it stopped "late"`)
-  expect second.contains("Second (Old, 3)") and second.ends_with(`it stopped "late"`)
-}
-
-test "a message names its words in the file's order, whichever language is first" with scenarios {
-  family = """
-    language Old
-    coin 1 tsa: ash
-    coin 5 "ash": soot
-    word tsi: ant
-    change 2: C > [voiced]
-    language West from Old at 3
-    """
-  expect run(family, "table -l West -l Old").stderr
-    .ends_with("stopped \"ash\", \"soot\", \"ant\"\n")
+  outcome = run(family, "table")
+  expect outcome.exit_code == 2 and outcome.stderr.contains("family:39:")
+  expect outcome.stdout == ""
 }

@@ -1,4 +1,4 @@
-// The cases that came with the ticket about notation that could be misread.
+// Runs the command on notation that could be taken for something else.
 import server/scenarios
 import ./command { printed, refused, run, run_file }
 import ./samples
@@ -61,57 +61,5 @@ test "notation that's close to those mistakes is read as it's meant" with scenar
            2  ˈna.ti  Swap
            3  ˈna.di  Voicing
            4  ˈna.i   Loss
-    """)
-}
-
-test "a letter and a separate accent have a dot if they'd be read as one sound" with scenarios {
-  file = """
-    feature kind: consonant vowel mark
-    feature height: high low
-    feature nasal
-    sound p: [consonant]
-    sound a: [vowel low]
-    sound i: [vowel high]
-    sound \u{e3}: a[nasal]
-    sound \u{303}: [mark]
-    nucleus: [vowel]
-    language Old
-    word p\u{e3}: bread
-    word pa.\u{303}: foot
-    word p\u{129}: sun
-    word pi.\u{303}: moon
-    word pap: road
-    change 1 Nasalization: p > \u{303} / a _\n
-    """
-  expect run_file(file, "") == printed("""
-    == Related words ==
-    meaning  Old
-    bread    p\u{e3}
-    foot     pa.\u{303}
-    sun      pi\u{303}
-    moon     pi\u{303}
-    road     pa.\u{303}
-
-    == Histories ==
-    bread
-      Old    p\u{e3}
-
-    foot
-      Old    pa.\u{303}
-
-    sun
-      Old    pi\u{303}
-
-    moon
-      Old    pi\u{303}
-
-    road
-      Old     pap
-           1  pa.\u{303}  Nasalization
-
-    == Words that sound alike ==
-    Old
-      pa.\u{303}  foot = road, since Nasalization (Old, 1)
-      pi\u{303}   sun = moon, from the start
     """)
 }
