@@ -3,12 +3,10 @@
 # that each add 40 changes to their parent's. Then gives it a rule that never settles, and runs one
 # very long word.
 set -eu
-
-river="$(dirname "$0")/../examples/river.txt"
-sed '/^language/,$d' "$river" > declarations
+. "$(dirname "$0")/helpers.sh"
 
 {
-  cat declarations
+  declarations
   awk -F: '
     /^change/ { rules[count++] = $2 }
     END {
@@ -32,27 +30,25 @@ sed '/^language/,$d' "$river" > declarations
     }' "$river"
 } > large
 
-"$PROGRAM" large table > out
+expect_exit 0 "$PROGRAM" large table
 test "$(wc -l < out)" -eq 5001
-"$PROGRAM" large history > out
+expect_exit 0 "$PROGRAM" large history
 test "$(grep -c '^meaning' out)" -eq 5000
-"$PROGRAM" large homophones > out
+expect_exit 0 "$PROGRAM" large homophones
 test "$(grep -c '^L' out)" -eq 8
 
 # This takes a few seconds, and the time limit leaves room for a busy machine.
 awk '{ print } /^language L0$/ { print "repeat 1: ∅ > j / # C* _ V" }' large > runaway
-code=0
-timeout 45 "$PROGRAM" runaway table > out 2> err || code=$?
-test "$code" -eq 1
+expect_exit 1 timeout 45 "$PROGRAM" runaway table
 test "$(grep -c '^meaning[0-9]*\(  *?\)\{8\}$' out)" -eq 5000
 grep -q 'repeats without settling; it stopped "meaning0", .* and 4995 more$' err
 
 {
-  cat declarations
+  declarations
   echo 'language Old'
   awk 'BEGIN { printf "word "; for (i = 0; i < 500; i++) printf "tu"; print "ti: long" }'
   echo 'repeat 1: V[round] > [-back] / _ C* V[-back]'
 } > long
 
-"$PROGRAM" long table > out
+expect_exit 0 "$PROGRAM" long table
 test "$(grep -o y out | wc -l)" -eq 500

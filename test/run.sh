@@ -1,24 +1,8 @@
 #!/bin/sh
-# Tests the output and exit codes of the built program, $PROGRAM. It runs in an empty folder.
+# Tests the output and exit codes of the built program.
 set -eu
+. "$(dirname "$0")/helpers.sh"
 
-# Runs a command, saves what it prints in the files out and err, and checks its exit code.
-expect_exit() {
-  expected_code=$1
-  shift
-  code=0
-  "$@" > out 2> err || code=$?
-  if [ "$code" != "$expected_code" ]; then
-    echo "$*: expected exit code $expected_code, but got $code: $(cat err)"
-    exit 1
-  fi
-}
-
-expect_text() {
-  grep -qF -- "$2" "$1" || { echo "expected '$2' in $1, but got: $(cat "$1")"; exit 1; }
-}
-
-river="$(dirname "$0")/../examples/river.txt"
 expect_exit 0 "$PROGRAM" "$river"
 expect_text out 'borrowed by Coast in 850'
 expect_text out 'borrowed by Coast from Old-River in 850'
@@ -30,7 +14,12 @@ expect_text out '†'
 cp "$river" gap.txt
 echo 'change 950 Voicing: h > [voiced]' >> gap.txt
 expect_exit 1 "$PROGRAM" gap.txt
+expect_text err "centuries: gap.txt:$(grep -c '' gap.txt): Voicing"
 expect_text err 'turns h into [consonant glottal fricative voiced], which is no declared sound'
+
+echo 'sound b: [voised]' > wrong.txt
+expect_exit 2 "$PROGRAM" wrong.txt
+expect_text err 'centuries: wrong.txt:1:11: '
 
 expect_exit 2 "$PROGRAM" missing
 expect_text err 'no such file or folder'

@@ -3,23 +3,20 @@
 # rule that goes over a star's sounds afresh at each place runs out of time. Otherwise it takes
 # about a second at most, and the time limit leaves room for a busy machine.
 set -eu
+. "$(dirname "$0")/helpers.sh"
 
 {
-  sed '/^language/,$d' "$(dirname "$0")/../examples/river.txt"
+  declarations
   echo 'language Old'
   awk 'BEGIN { printf "word "; for (i = 0; i < 750; i++) printf "pt"; print "a: onset" }'
   awk 'BEGIN { printf "word a"; for (i = 0; i < 750; i++) printf "pt"; print ": coda" }'
 } > words
 
-failures=0
 while read -r rule; do
   { cat words; printf 'repeat 1: %s\n' "$rule"; } > family
-  code=0
-  timeout 15 "$PROGRAM" family table > out 2> err || code=$?
-  if [ "$code" -ne 1 ] || ! grep -q 'repeats without settling; it stopped "onset", "coda"$' err; then
-    echo "$rule: exit code $code: $(cat err)"
-    failures=$((failures + 1))
-  fi
+  echo "$rule"
+  expect_exit 1 timeout 15 "$PROGRAM" family table
+  grep -q 'repeats without settling; it stopped "onset", "coda"$' err
 done << 'RULES'
 ∅ > j / # C* _ V
 ∅ > j / C* _ V[stressed]
@@ -33,5 +30,3 @@ done << 'RULES'
 ∅ > $1 / # C$1 C* (V) C* _ V, V _ C* C* C$1 #
 ∅ > j / # C* _ V // _ V []* C$1 h
 RULES
-
-test "$failures" -eq 0
