@@ -192,3 +192,38 @@ test "a letter and a separate accent have a dot if they'd be read as one sound" 
       pi\u{303}   sun = moon, from the start
     """)
 }
+
+test "names and meanings are printed with whole letters, and sounds with their own" with scenarios {
+  file = """
+    feature kind: consonant vowel mark
+    feature place: labial dental
+    sound p: [consonant labial]
+    sound t: p[dental]
+    sound a: [vowel]
+    sound \u{303}: [mark]
+    nucleus: a
+    language Pa\u{303}
+    word p\u{e3}: pa\u{303}o
+    word tap: p\u{e9}
+    language M\u{e3} from P\u{e3} at 100
+    change 200 Nasaliza\u{e7}a\u{303}o: a p > \u{e3} / _ #
+    borrow 300 "p\u{e3}o" from P\u{e3}: ma\u{303}o
+    coin 400 "m\u{e3}o" + t\u{e3}: c\u{e3}o
+    """
+  expect run_file(file, "history -l Ma\u{303}") == printed("""
+    p\u{e3}o
+      P\u{e3}       pa\u{303}
+      M\u{e3}  100  pa\u{303}  from P\u{e3}
+
+    p\u{e9}
+      P\u{e3}       tap
+      M\u{e3}  100  tap  from P\u{e3}
+          200  ta\u{303}   Nasaliza\u{e7}\u{e3}o
+
+    m\u{e3}o
+      M\u{e3}  300  pa\u{303}  borrowed from P\u{e3} pa\u{303} "p\u{e3}o"
+
+    c\u{e3}o
+      M\u{e3}  400  pa\u{303}.ta\u{303}  coined from "m\u{e3}o" (pa\u{303}) + t\u{e3}
+    """)
+}

@@ -160,6 +160,37 @@ test "a name goes by the source's words and meanings" with scenarios {
     """)
 }
 
+test "one name finds a different word in each year" with scenarios {
+  family = """
+    language Old
+    word pata: stone
+    word sini: sun
+    shift 200 "stone": seed
+    coin 200 "sun" + "seed": stone
+    change 300 Voicing: t > d / V _ V
+    lose 400 "stone"
+    borrow 400 tipi: stone
+    language West from Old at 100
+    borrow 400 "stone" from Old: gem
+    borrow 199 "stone" from Old: flint
+    borrow 300 "stone" from Old: amber
+    coin 500 "stone" + "amber": wall
+    """
+  expect run(family, "history gem flint amber wall -l West") == printed("""
+    gem
+      West  400  ˈti.pi  borrowed from Old ˈti.pi "stone"
+
+    flint
+      West  199  ˈpa.ta  borrowed from Old ˈpa.ta "stone"
+
+    amber
+      West  300  si.niˈpa.da  borrowed from Old si.niˈpa.da "stone"
+
+    wall
+      West  500  pa.ta.si.niˈpa.da  coined from "stone" (ˈpa.ta) + "amber" (si.niˈpa.da)
+    """)
+}
+
 test "a branch inherits a loan, and may borrow from any ancestor" with scenarios {
   family = """
     language Old
@@ -304,5 +335,18 @@ test "a source that isn't in the file is a mistake" with scenarios {
     """
   outcome = run(family, "table")
   expect outcome.exit_code == 2 and outcome.stderr.contains("family:38:")
+  expect outcome.stdout == ""
+}
+
+test "a source in a sister branch is a mistake" with scenarios {
+  family = """
+    language Old
+    word pata: stone
+    language West from Old at 100
+    language East from Old at 100
+    borrow 300 "stone" from West: gem
+    """
+  outcome = run(family, "table")
+  expect outcome.exit_code == 2 and outcome.stderr.contains("isn't an ancestor")
   expect outcome.stdout == ""
 }

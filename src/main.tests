@@ -111,6 +111,25 @@ test "words that sound alike are listed for each language" with scenarios {
     """)
 }
 
+test "words sound alike as they were in the year that's chosen" with scenarios {
+  family = """
+    language Old
+    word pata: stone
+    word pada: foot
+    word pati: road
+    language West from Old at 100
+    change 200 Lenition: t > d / V _ V
+    change 400 Apocope: V[-stressed] > ∅ / _ #
+    language Cape from West at 400
+    """
+  expect run(family, "homophones --at 399") == printed("""
+    Old
+      no words sound alike
+    West
+      ˈpa.da  stone = foot, since Lenition (West, 200)
+    """)
+}
+
 test "with no command, all three reports are printed" with scenarios {
   parts = ["table", "history", "homophones"].map(view => run_file(river, view).stdout)
   expect run_file(river, "").stdout

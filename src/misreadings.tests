@@ -63,3 +63,40 @@ test "notation that's close to those mistakes is read as it's meant" with scenar
            4  ˈna.i   Loss
     """)
 }
+
+// A `;` begins a comment and a `#` doesn't, a dot is no syllable break, BC is a name, a second pair
+// of brackets is a second sound, and lists pair up.
+test "notation from elsewhere is read by this file's own rules" with scenarios {
+  family = """
+    language Old
+    word pata: stone; rock
+    word pa.tat: tent # hut
+    word pat.i: foot
+    borrow 200 tita: salt
+    change 500 BC: t > d / V _ V
+    change 600 Apocope: V[-stressed][-voiced] > ∅ / _ #
+    change 700 Swap: \{p t} \{a i} > \{t p} \{i a} / # _
+    """
+  expect run(family, "history") == printed("""
+    stone
+      Old       ˈpa.ta
+           500  ˈpa.da  BC
+           700  ˈti.da  Swap
+
+    tent # hut
+      Old       ˈpa.tat
+           500  ˈpa.dat  BC
+           600  ˈpad     Apocope
+           700  ˈtid     Swap
+
+    foot
+      Old       ˈpa.ti
+           500  ˈpa.di  BC
+           700  ˈti.di  Swap
+
+    salt
+      Old  200  ˈti.ta  borrowed
+           500  ˈti.da  BC
+           700  ˈpa.da  Swap
+    """)
+}
