@@ -4,7 +4,7 @@ import scan { ParseError, Scanner }
 import unicode
 import ./glossary { Glossary }
 import ./languages {
-  Action, Change, Coinage, Entry, Family, Fate, Language, Loan, Part, PartSource, Refusal, Year,
+  Action, Change, Coinage, Entry, Family, Fate, Language, Loan, Part, PartKind, Refusal, Year,
 }
 import ./lexicon { Lexicon }
 import ./notation { Names, read_name, token_start }
@@ -304,7 +304,7 @@ fn read_loan(
   start = line.offset()
   name = read_quoted_name(edit line)
   expect_word(edit line, "from")
-  source = read_source(family, edit line)
+  source = read_source_language(family, edit line)
   found = glossaries.get_or_insert_by(source.name(), () => Glossary(source)).find(name, year)
   named = only_word(found, "of {source.name()}", name, year, line, start)
   loan = Loan { source: source.name(), line: named.line, name, is_marked }
@@ -319,7 +319,7 @@ fn read_loan(
 }
 
 // Only an ancestor will do, since a rule in any other language would then reach a sister branch.
-fn read_source(family: Family, edit line: Scanner) -> read Language {
+fn read_source_language(family: Family, edit line: Scanner) -> read Language {
   start = token_start(edit line)
   name = read_name(edit line, "the source language's name")
   source = family.earlier.first_where(language => language.name() == name)
@@ -346,18 +346,18 @@ fn read_coinage(
   while parts.is_empty() or line.eat_token("+") {
     start = token_start(edit line)
     marks_word = eat_mark_before_quote(edit line)
-    source: PartSource = if line.peek() == '"' {
+    kind: PartKind = if line.peek() == '"' {
       :quoted(read_quoted(language, edit lexicon, year, edit line).line)
     } else {
       :spelled(read_spelling(names, language.prosody_after(0), edit line, ends: [':', '+']))
     }
 
-    if marks_word or (source is :spelled(spelling) and spelling.stressed is not none) {
+    if marks_word or (kind is :spelled(spelling) and spelling.stressed is not none) {
       if marked is not none { fail line.error_at(start, "a word has only one stress mark") }
       marked = parts.size
     }
 
-    parts.push(Part { written: unicode.nfc(line.text_since(start)), source })
+    parts.push(Part { written: unicode.nfc(line.text_since(start)), kind })
   }
 
   Coinage { parts, marked }

@@ -78,12 +78,12 @@ pub fn derive(
 
   // So it has exactly that word's sounds. It keeps the word's stress if it's marked to and there is
   // one, and otherwise the settings place it.
-  claim if entry.origin is :borrowed(loan) and parts is [:spoken(source)] {
+  claim if entry.origin is :borrowed(loan) and parts is [:spoken(lent)] {
     result.forms[0] is :spoken(word)
-      and word.sounds == source.sounds
-      and if loan.is_marked and source.stressed_sound() is some(at) {
-        if at < source.sounds.size
-            and language.prosody_after(result.missed).nuclei.has(source.sounds[at]) {
+      and word.sounds == lent.sounds
+      and if loan.is_marked and lent.stressed_sound() is some(at) {
+        if at < lent.sounds.size
+            and language.prosody_after(result.missed).nuclei.has(lent.sounds[at]) {
           word.stressed_sound() == at
         }
       } else {

@@ -10,14 +10,14 @@ import ./syllables { Prosody }
 pub type Year = Int
 
 // A quoted part names a word by its line.
-pub type PartSource = spelled(Spelling) | quoted(line: Int)
-pub data Part { written: Text, source: PartSource }
+pub type PartKind = spelled(Spelling) | quoted(line: Int)
+pub data Part { written: Text, kind: PartKind }
 
 // `marked` is the index of the part that has a stress mark.
 pub data Coinage { parts: List<Part>, marked: Size? }
 
 pub fn Coinage.quoted_lines(self) -> List<Int> {
-  @parts.filter_map(part => if part.source is :quoted(line) { line } else { none })
+  @parts.filter_map(part => if part.kind is :quoted(line) { line } else { none })
 }
 
 // Names the word on `line`, in the language `source`. `name` is what was written between the
@@ -272,11 +272,11 @@ pub fn Family.find(self, name: Str) -> read Language? {
 pub fn Family.branch(edit self, name: Str, parent: Str, year: Year) {
   claim if succeeds { identical(@earlier, old @earlier + [old @latest]) }
   claim if succeeds {
-    (old self).find(parent) is some(source)
-      and source.name() == parent
-      and identical(@latest.first_prosody, source.first_prosody)
-      and @latest.ancestors == source.ancestors + [source.stage]
-      and @latest.is_state_of(source, year)
+    (old self).find(parent) is some(above)
+      and above.name() == parent
+      and identical(@latest.first_prosody, above.first_prosody)
+      and @latest.ancestors == above.ancestors + [above.stage]
+      and @latest.is_state_of(above, year)
   }
 
   // The branch has a name of its own, which is what lines of descent go by, and its own date.
@@ -286,8 +286,8 @@ pub fn Family.branch(edit self, name: Str, parent: Str, year: Year) {
 
   claim succeeds
     == (every language in old @earlier + [old @latest] { language.stage.name != name }
-      and (old self).find(parent) is some(source)
-      and not (source.stage.split is some(split) and year < split))
+      and (old self).find(parent) is some(above)
+      and not (above.stage.split is some(split) and year < split))
 
   if @find(name) is not none { fail Refusal.name_taken }
   child = (@find(parent) else fail Refusal.no_such_parent).branch(name, year)

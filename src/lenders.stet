@@ -1,7 +1,7 @@
 // Finds the languages that words are borrowed from, whether or not they're shown.
 import ./languages { Entry, Family, Language }
 import ./sounds { Inventory }
-import ./sources { Lender, Sources }
+import ./part_forms { Lender, PartForms }
 
 // A source is written above its borrower. So going down the file, a lender's own lenders are always
 // known already, and each is worked out only once.
@@ -21,8 +21,8 @@ pub fn find_lenders(family: Family, wanted: [Frozen<Entry>], inventory: Inventor
   var lenders = List<Lender>()
   for language in family.earlier {
     lines = trail.lent.get(language.name()) else continue
-    sources = Sources(language, lines.map(line => language.entry_at(line)), lenders, inventory)
-    lenders.push(Lender { language, sources })
+    part_forms = PartForms(language, lines.map(line => language.entry_at(line)), lenders, inventory)
+    lenders.push(Lender { language, part_forms })
   }
 
   lenders

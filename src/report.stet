@@ -76,7 +76,7 @@ fn history_rows(survey: Survey, column: Column, entry: Entry) -> List<List<Text>
   var rows = List<List<Text>>(), done = 0
   for index in home..stages.size {
     stage = stages[index]
-    (year, source): (Int?, Text) = if index > home {
+    (year, cause): (Int?, Text) = if index > home {
       (stage.split, "from {stages[index - 1].name}")
     } else {
       (entry.arrival, describe_origin(column, entry, survey.inventory))
@@ -97,7 +97,7 @@ fn history_rows(survey: Survey, column: Column, entry: Entry) -> List<List<Text>
     }
 
     if stage.name != language.name() and survey.shows(stage.name) { continue }
-    rows.push([stage.name, year.map(it => "{it}") else "", first, source])
+    rows.push([stage.name, year.map(it => "{it}") else "", first, cause])
     steps.sort_by(step => step.year)  // This leaves a year's changes first.
     for step in take steps { rows.push(["", "{step.year}", step.form, step.cause]) }
   }
@@ -107,16 +107,16 @@ fn history_rows(survey: Survey, column: Column, entry: Entry) -> List<List<Text>
 
 fn describe_origin(column: Column, entry: Entry, inventory: Inventory) -> Text {
   if entry.origin is :borrowed(loan) {
-    form = column.sources.parts_of(entry)[0]
+    form = column.part_forms.parts_of(entry)[0]
     return "borrowed from {loan.source} {form.spell(inventory)} \"{loan.name}\""
   }
 
   :coined(coinage) = entry.origin else return if entry.arrival is none { "" } else { "borrowed" }
   var parts = List<Text>()
-  for index, form in column.sources.parts_of(entry) {
+  for index, form in column.part_forms.parts_of(entry) {
     part = coinage.parts[index]
     parts.push(
-      if part.source is :quoted(_) {
+      if part.kind is :quoted(_) {
         "{part.written} ({form.spell(inventory)})"
       } else {
         part.written
@@ -212,8 +212,8 @@ fn label(change: Change) -> Text { "{change.name} ({change.home}, {change.year})
 fn explain(problem: Problem, inventory: Inventory) -> Text {
   match problem {
     :undeclared(missing) => {
-      source = inventory.sounds[missing.source].symbol
-      "turns {source} into {inventory.describe(missing.choices)}, which is no declared sound"
+      base = inventory.sounds[missing.base].symbol
+      "turns {base} into {inventory.describe(missing.choices)}, which is no declared sound"
     }
     :never_settles => "repeats without settling"
   }

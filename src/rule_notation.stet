@@ -2,7 +2,7 @@
 import scan { Scanner }
 import ./notation { Brackets, Names, read_sound_variable, token_start }
 import ./patterns { Environment, Item, Pattern, Term, Variable }
-import ./sound_change { Output, Rule, Source }
+import ./sound_change { Output, Rule, Base }
 import ./sounds { SoundId }
 import ./syllables { Prosody }
 
@@ -99,8 +99,7 @@ fn read_outputs(names: Names, edit line: Scanner, targets: [Target]) -> List<Out
   }
 
   if places == 0 { fail line.error("expected a result, or ∅ for none") }
-  if places != targets.size
-      and outputs.any(output => output.source is :matched(_) | :paired(_, _)) {
+  if places != targets.size and outputs.any(output => output.base is :matched(_) | :paired(_, _)) {
     fail line.error_at(start, misaligned)
   }
 
@@ -112,7 +111,7 @@ const misaligned =
 
 fn read_output(names: Names, edit line: Scanner, targets: [Target], place: Size) -> Output {
   refuse_touching_variable(names, line)
-  source = read_source(names, edit line, targets, place)
+  base = read_base(names, edit line, targets, place)
   start = line.offset()
   brackets = if line.peek() == '[' { names.read_brackets(edit line) } else { Brackets {} }
   if not brackets.positions.is_empty() {
@@ -127,7 +126,7 @@ fn read_output(names: Names, edit line: Scanner, targets: [Target], place: Size)
     if variable is :value_of(feature) { some(feature) } else { none }
   })
 
-  Output { source, values: brackets.values, agrees }
+  Output { base, values: brackets.values, agrees }
 }
 
 // In a target `C$1` is one sound, so a result mustn't take it for two. This looks ahead, since
@@ -155,7 +154,7 @@ fn refuse_touching_variable(names: Names, line: Scanner) {
   )
 }
 
-fn read_source(names: Names, edit line: Scanner, targets: [Target], place: Size) -> Source {
+fn read_base(names: Names, edit line: Scanner, targets: [Target], place: Size) -> Base {
   if line.peek() == '[' { return :matched(place) }
   if line.peek() == '$' { return :remembered(read_sound_variable(edit line)) }
 
@@ -167,8 +166,11 @@ fn read_source(names: Names, edit line: Scanner, targets: [Target], place: Size)
   if results is [sound] { return :given(sound) }
 
   target = targets.get(place) else fail line.error_at(start, misaligned)
-  if target.listed is some(sources) and sources.size == results.size == Set.of(sources).size {
-    return :paired(place, Map.of_pairs(List.filled_by(sources.size, i => (sources[i], results[i]))))
+  if target.listed is some(originals) and originals.size == results.size == Set.of(originals).size {
+    return :paired(
+      place,
+      Map.of_pairs(List.filled_by(originals.size, i => (originals[i], results[i]))),
+    )
   }
 
   fail line.error_at(start, "this list needs a list of {results.size} different sounds opposite it")

@@ -4,30 +4,31 @@ import ./sounds { Inventory, SoundId, Undeclared, Value }
 import ./syllables { Prosody }
 import ./words { Word }
 
-// Where a new sound comes from. A number is an index of the target.
-pub type Source =
+// The sound that an output starts from, before its brackets alter it. A number is an index of the
+// target.
+pub type Base =
   | given(SoundId)
   | matched(Size)
   | paired(Size, Map<SoundId, SoundId>)
   | remembered(Variable)
 
 // One sound of a rule's result. It takes `values`, and the bound value of each feature in `agrees`.
-pub data Output { source: Source, values: List<Value> = [], agrees: List<Size> = [] }
+pub data Output { base: Base, values: List<Value> = [], agrees: List<Size> = [] }
 
 pub fn Output.variables(self) -> List<Variable> {
   var all = @agrees.map(feature => Variable.value_of(feature))
-  if @source is :remembered(variable) { all.push(variable) }
+  if @base is :remembered(variable) { all.push(variable) }
   all
 }
 
 // Returns whether the output is made from the target's item at `place`.
 fn Output.alters(self, place: Int) -> Bool {
-  @source is :matched(index) | :paired(index, _) and index == place
+  @base is :matched(index) | :paired(index, _) and index == place
 }
 
-// The sound that an output starts from, for a match of `target`.
-spec fn Output.base(self, target: [SoundId], bindings: Bindings) -> SoundId? {
-  match @source {
+// The sound that the base stands for, in a match of `target`.
+spec fn Output.base_sound(self, target: [SoundId], bindings: Bindings) -> SoundId? {
+  match @base {
     :given(sound) => sound
     :matched(index) => target.get(index)
     :paired(index, partners) => partners.get(try target.get(index))
@@ -43,7 +44,7 @@ spec fn Output.asks_for(
   bindings: Bindings,
   inventory: Inventory,
 ) -> Bool {
-  base = @base(target, bindings) else return false
+  base = @base_sound(target, bindings) else return false
   sound = inventory.sounds.get(base) else return false
   choices.size == sound.choices.size and every feature, choice in choices {
     if @agrees.has(feature) or @values.any(value => value.feature == feature) {
@@ -299,10 +300,10 @@ fn Output.make(self, target: [SoundId], bindings: Bindings, inventory: Inventory
   claim if fails Problem.undeclared(missing) {
     inventory.lacks(missing.choices)
       and @asks_for(missing.choices, target, bindings, inventory)
-      and @base(target, bindings) == missing.source
+      and @base_sound(target, bindings) == missing.base
   }
 
-  base = match @source {
+  base = match @base {
     :given(sound) => sound
     :matched(index) => target[index]
     :paired(index, partners) => partners[target[index]]
@@ -400,7 +401,7 @@ spec fn altered_vowel(
   change = edits[passed]
   if not (change.start <= at < sounds.size) { return none }
   index = try outputs.find_where(output => {
-    output.source is :matched(place) | :paired(place, _) and change.start + place == at
+    output.base is :matched(place) | :paired(place, _) and change.start + place == at
   })
 
   if not prosody.nuclei.has(try change.sounds.get(index)) { return none }

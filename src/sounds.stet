@@ -17,7 +17,7 @@ pub const unset = 0
 pub data Sound { symbol: Text, choices: List<Size> }
 
 // A combination of features that no declared sound has, and the sound that it was made from.
-pub data Undeclared { source: SoundId, choices: List<Size> }
+pub data Undeclared { base: SoundId, choices: List<Size> }
 
 // The declared sound that already has a new one's symbol or features.
 pub data Taken { by: SoundId }
@@ -70,21 +70,19 @@ pub fn with_values(choices: [Size], values: [Value]) -> List<Size> {
   changed
 }
 
-// Returns the sound that has these values, and is like `source` in every other feature.
-pub fn Inventory.alter(self, source: SoundId, values: [Value]) -> SoundId {
+// Returns the sound that has these values, and is like `base` in every other feature.
+pub fn Inventory.alter(self, base: SoundId, values: [Value]) -> SoundId {
   // The answer is exact, and there's a failure only if no sound fits.
   claim if succeeds {
-    @sounds[result].choices == with_values(@sounds[source].choices, values)
+    @sounds[result].choices == with_values(@sounds[base].choices, values)
   }
 
   claim if fails {
-    every sound in @sounds {
-      sound.choices != with_values(@sounds[source].choices, values)
-    }
+    every sound in @sounds { sound.choices != with_values(@sounds[base].choices, values) }
   }
 
-  choices = with_values(@sounds[source].choices, values)
-  @sounds.find_where(sound => sound.choices == choices) else fail Undeclared { source, choices }
+  choices = with_values(@sounds[base].choices, values)
+  @sounds.find_where(sound => sound.choices == choices) else fail Undeclared { base, choices }
 }
 
 // Looks up a value by its name, such as labial or voiced.

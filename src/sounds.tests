@@ -22,7 +22,7 @@ test "altering a feature keeps the others" {
 }
 
 test "a combination that isn't declared is refused, however near a sound is" {
-  expect stops().alter(2, [voiced]) fails Undeclared { source: 2, choices: [2, 1] }
+  expect stops().alter(2, [voiced]) fails Undeclared { base: 2, choices: [2, 1] }
   expect stops().describe([2, 1]) == "[velar voiced]"
 }
 

@@ -3,7 +3,7 @@ import ./history { Form, History }
 import ./languages { Entry, Family, Language }
 import ./lenders { find_lenders }
 import ./sounds { Inventory }
-import ./sources { Lender, Sources }
+import ./part_forms { Lender, PartForms }
 import ./words { Word }
 
 // `entries` has the words that were asked for, and `outcomes` is keyed by their lines. A word
@@ -11,7 +11,7 @@ import ./words { Word }
 pub data Column {
   language: Language,
   entries: List<Frozen<Entry>>,
-  sources: Sources,
+  part_forms: PartForms,
   outcomes: Map<Int, Frozen<Form>>,
 }
 
@@ -23,29 +23,29 @@ fn Column.new(
 ) -> Column {
   claim identical(result.language, language)
   claim identical(result.entries, language.entries.filter(entry => is_asked(entry, asked)))
-  claim identical(result.sources, Sources(language, result.entries, lenders, inventory))
+  claim identical(result.part_forms, PartForms(language, result.entries, lenders, inventory))
 
   // It has the form that each of their histories ends with, and no other.
   claim every entry in result.entries {
     result.outcomes.get(entry.line) is some(form)
-      and identical(form, result.sources.history(language, entry, inventory).outcome())
+      and identical(form, result.part_forms.history(language, entry, inventory).outcome())
   }
 
   claim every line, _ in result.outcomes { result.entries.any(entry => entry.line == line) }
 
   entries = language.entries.filter(entry => is_asked(entry, asked))
-  sources = Sources(language, entries, lenders, inventory)
+  part_forms = PartForms(language, entries, lenders, inventory)
   var outcomes = Map<Int, Frozen<Form>>()
   for done, entry in entries {
     invariant every each in entries[..done] {
       outcomes.get(each.line) is some(form)
-        and identical(form, sources.history(language, each, inventory).outcome())
+        and identical(form, part_forms.history(language, each, inventory).outcome())
     }
 
-    outcomes[entry.line] = sources.history(language, entry, inventory).outcome()
+    outcomes[entry.line] = part_forms.history(language, entry, inventory).outcome()
   }
 
-  Column { language, entries, sources, outcomes }
+  Column { language, entries, part_forms, outcomes }
 }
 
 fn is_asked(entry: Entry, asked: Set<Int>?) -> Bool {
@@ -54,7 +54,7 @@ fn is_asked(entry: Entry, asked: Set<Int>?) -> Bool {
 
 // Histories aren't kept, since they would take far more memory than their outcomes.
 pub fn Column.history(self, entry: Entry, inventory: Inventory) -> History {
-  @sources.history(@language, entry, inventory)
+  @part_forms.history(@language, entry, inventory)
 }
 
 // Returns none if the word stopped or was lost.

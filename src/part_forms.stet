@@ -7,13 +7,13 @@ import ./words { Word }
 
 // Has a form for each part of a coined word, by that word's line. A loan that names its source has
 // that word as its one part.
-pub type Sources { by_line: Map<Int, List<Frozen<Form>>> }
+pub type PartForms { by_line: Map<Int, List<Frozen<Form>>> }
 
 // A language that words are borrowed from, with what those words were made from in turn.
-pub data Lender { language: Language, sources: Sources }
+pub data Lender { language: Language, part_forms: PartForms }
 
 // Whether the forms that are kept for a word, if any are, are those of its parts in its year.
-spec fn Sources.is_true_of(
+spec fn PartForms.is_true_of(
   self,
   entry: Entry,
   language: Language,
@@ -29,7 +29,7 @@ spec fn Sources.is_true_of(
   entry.origin is :coined(coinage)
     and forms.size == coinage.parts.size
     and every index, part in coinage.parts {
-      match part.source {
+      match part.kind {
         :spelled(spelling) =>
           forms[index] is :spoken(word) and is_spelled(word, spelling, year, language)
         :quoted(line) => every named in language.entries {
@@ -42,7 +42,7 @@ spec fn Sources.is_true_of(
 // Whether all the forms that a lender keeps are right, given the lenders above it.
 pub spec fn Lender.is_true(self, above: [Lender], inventory: Inventory) -> Bool {
   opaque
-  every entry in @language.entries { @sources.is_true_of(entry, @language, above, inventory) }
+  every entry in @language.entries { @part_forms.is_true_of(entry, @language, above, inventory) }
 }
 
 // Whether the word that a loan names has this form that year, in the language that the loan names.
@@ -57,13 +57,13 @@ spec fn is_lent(
   any lender in lenders {
     lender.language.stage.name == loan.source and any named in lender.language.entries {
       named.line == loan.line
-        and lender.sources.gives(named, form, year, lender.language, inventory)
+        and lender.part_forms.gives(named, form, year, lender.language, inventory)
     }
   }
 }
 
 // Whether a word, run from its own parts through this language's changes, has this form that year.
-spec fn Sources.gives(
+spec fn PartForms.gives(
   self,
   entry: Entry,
   form: Frozen<Form>,
@@ -88,58 +88,57 @@ spec fn is_spelled(word: Word, spelling: Spelling, year: Year, language: Languag
 
 // A part is written above the word that it's in. So going down the file, its own parts are always
 // known already, and a chain of coinages is followed only once.
-pub fn Sources.new(
+pub fn PartForms.new(
   language: Language,
   wanted: [Frozen<Entry>],
   lenders: [Lender],
   inventory: Inventory,
-) -> Sources {
+) -> PartForms {
   claim every entry in language.entries { result.is_true_of(entry, language, lenders, inventory) }
 
   needed = with_parts(language, wanted)
-  var sources = Sources { by_line: Map() }
+  var known = PartForms { by_line: Map() }
   for done, entry in language.entries {
-    invariant every later in language.entries[done..] { not sources.by_line.has(later.line) }
+    invariant every later in language.entries[done..] { not known.by_line.has(later.line) }
     invariant every each in language.entries {
-      sources.is_true_of(each, language, lenders, inventory)
+      known.is_true_of(each, language, lenders, inventory)
     }
 
     year = entry.arrival else continue
     if not needed.has(entry.line) { continue }
     forms: List<Frozen<Form>> = match entry.origin {
       :spelled(_) => continue
-      :coined(coinage) =>
-        coinage.parts.map(part => sources.form_in(year, part, language, inventory))
+      :coined(coinage) => coinage.parts.map(part => known.form_in(year, part, language, inventory))
       :borrowed(loan) => [form_lent(year, loan, lenders, inventory)]
     }
 
-    spec before = sources
-    sources.by_line[entry.line] = forms
+    spec before = known
+    known.by_line[entry.line] = forms
     prove every named: Entry {
       every form: Frozen<Form> {
         every date: Year {
           if before.gives(named, form, date, language, inventory) {
-            sources.gives(named, form, date, language, inventory)
+            known.gives(named, form, date, language, inventory)
           }
         }
       }
     }
 
-    prove sources.is_true_of(entry, language, lenders, inventory)
+    prove known.is_true_of(entry, language, lenders, inventory)
     prove every each in language.entries {
-      if each.line != entry.line { sources.is_true_of(each, language, lenders, inventory) }
+      if each.line != entry.line { known.is_true_of(each, language, lenders, inventory) }
     }
   }
 
-  sources
+  known
 }
 
 // The word has to be one that was wanted, or that such a word was made from.
-pub fn Sources.parts_of(self, entry: Entry) -> [Frozen<Form>] {
+pub fn PartForms.parts_of(self, entry: Entry) -> [Frozen<Form>] {
   if entry.origin is :spelled(_) { [] } else { @by_line[entry.line] }
 }
 
-pub fn Sources.history(self, language: Language, entry: Entry, inventory: Inventory) -> History {
+pub fn PartForms.history(self, language: Language, entry: Entry, inventory: Inventory) -> History {
   // It starts from the word's own parts, and goes on until the word is lost.
   claim identical(
     result,
@@ -149,24 +148,24 @@ pub fn Sources.history(self, language: Language, entry: Entry, inventory: Invent
   derive(language, entry, @parts_of(entry), language.loss_of(entry), inventory)
 }
 
-fn Sources.form_in(
+fn PartForms.form_in(
   self,
   year: Year,
   part: Part,
   language: Language,
   inventory: Inventory,
 ) -> Frozen<Form> {
-  claim if part.source is :spelled(spelling) {
+  claim if part.kind is :spelled(spelling) {
     result is :spoken(word) and is_spelled(word, spelling, year, language)
   }
 
   claim every named in language.entries {
-    if part.source is :quoted(line) and named.line == line {
+    if part.kind is :quoted(line) and named.line == line {
       @gives(named, result, year, language, inventory)
     }
   }
 
-  match part.source {
+  match part.kind {
     :quoted(line) => @form_at(line, year, language, inventory)
     :spelled(spelling) => {
       prosody = language.prosody_after(language.changes_until(year))
@@ -180,11 +179,11 @@ fn form_lent(year: Year, loan: Loan, lenders: [Lender], inventory: Inventory) ->
 
   lender = lenders.first_where(each => each.language.name() == loan.source)
     else panic("each loan that's needed has its lender")
-  lender.sources.form_at(loan.line, year, lender.language, inventory)
+  lender.part_forms.form_at(loan.line, year, lender.language, inventory)
 }
 
 // Returns the form that the word on a line has at the end of a year.
-fn Sources.form_at(
+fn PartForms.form_at(
   self,
   line: Int,
   year: Year,
