@@ -99,11 +99,14 @@ pub fn Rule.apply(self, word: Word, inventory: Inventory, prosody: Prosody) -> W
     }
   }
 
+  // The limit is the one that NOTES.md promises. It's written out here, and not taken from
+  // `spare_passes`, so that the proof fails if that constant is lowered.
+  spec promised = 100
   claim if fails Problem.never_settles {
-    any count in 1..word.sounds.size + 102 {
+    any count in 1..word.sounds.size + promised + 2 {
       @after_passes(count, word, inventory, prosody) is some(last)
-        and (last.sounds.size > 2 * word.sounds.size + 100
-          or (count > word.sounds.size + 100
+        and (last.sounds.size > 2 * word.sounds.size + promised
+          or (count > word.sounds.size + promised
             and @after_passes(count - 1, word, inventory, prosody) != last))
     }
   }
