@@ -8,9 +8,10 @@ import ./languages {
 }
 import ./lexicon { Lexicon }
 import ./notation { Names, read_name, token_start }
-import ./rule_notation { read_rule, read_spelling }
+import ./rule_notation { read_rule }
 import ./sounds { Inventory }
 import ./syllables { Onset, Prosody, StressPlace, StressRule }
+import ./word_notation { read_spelling }
 
 pub data FamilyFile { inventory: Inventory, family: Family }
 

@@ -3,9 +3,9 @@
 //
 // Within one year, changes come first, then all that happens to single words, and then splits.
 import unicode
-import ./rule_notation { Spelling }
 import ./sound_change { Rule }
 import ./syllables { Prosody }
+import ./words { Spelling }
 
 pub type Year = Int
 

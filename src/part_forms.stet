@@ -1,9 +1,8 @@
 // Works out the forms that words were coined or borrowed from.
 import ./history { Form, History, derive }
 import ./languages { Entry, Language, Loan, Part, Year }
-import ./rule_notation { Spelling }
 import ./sounds { Inventory }
-import ./words { Word }
+import ./words { Spelling, Word }
 
 // Has a form for each part of a coined word, by that word's line. A loan that names its source has
 // that word as its one part.

@@ -1,39 +1,9 @@
-// Reads words and rules, in terms of the names that have been declared.
+// Reads a rule, in terms of the names that have been declared.
 import scan { Scanner }
 import ./notation { Brackets, Names, read_sound_variable, token_start }
 import ./patterns { Environment, Item, Pattern, Term, Variable }
-import ./sound_change { Output, Rule, Base }
+import ./sound_change { Base, Output, Rule }
 import ./sounds { SoundId }
-import ./syllables { Prosody }
-
-// A word as it was written. `stressed` is the position of the nucleus after a stress mark.
-pub data Spelling { sounds: List<SoundId>, stressed: Size? }
-
-// Reads a word such as kaˈrit.sa. A dot only keeps two symbols from being read as one. The word
-// ends at a space, or at one of `ends`.
-pub fn read_spelling(
-  names: Names,
-  prosody: Prosody,
-  edit line: Scanner,
-  ends: [Char] = [':'],
-) -> Spelling {
-  start = token_start(edit line)
-  var sounds = List<SoundId>(), mark: Size? = none
-  while sounds.is_empty()
-      or line.peek() is some(next) and not ends.has(next) and not next.is_space() {
-    if line.eat("ˈ") or line.eat("'") {
-      if mark is not none { fail line.error_at(start, "a word has only one stress mark") }
-      mark = sounds.size
-    } else if not line.eat(".") {
-      sounds.push(names.read_symbol(edit line))
-    }
-  }
-
-  from = mark else return Spelling { sounds, stressed: none }
-  offset = sounds[from..].find_where(sound => prosody.nuclei.has(sound))
-    else fail line.error_at(start, "there's no nucleus after the stress mark")
-  Spelling { sounds, stressed: from + offset }
-}
 
 // An item of a rule's target, with its sounds in the order written if it was a list.
 data Target { item: Item, listed: List<SoundId>? }

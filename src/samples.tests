@@ -2,9 +2,9 @@
 import scan
 import ./family_file { FamilyFile, read_family }
 import ./notation { Names }
-import ./rule_notation
 import ./syllables { Prosody, StressRule }
 import ./words { Word }
+import ./word_notation { read_spelling }
 
 const features = [
   "kind: consonant vowel",
@@ -77,7 +77,7 @@ pub fn prosody(all: Names) -> Prosody {
 
 pub fn word(all: Names, text: Str) -> Word {
   var line = scan.new(text)
-  spelling = rule_notation.read_spelling(all, prosody(all), edit line)
+  spelling = read_spelling(all, prosody(all), edit line)
   Word(spelling.sounds, spelling.stressed, prosody(all))
 }
 

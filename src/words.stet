@@ -2,6 +2,9 @@
 import ./sounds { Inventory, SoundId }
 import ./syllables { Prosody, Syllable }
 
+// A word as it was written. `stressed` is the position of the nucleus after a stress mark.
+pub data Spelling { sounds: List<SoundId>, stressed: Size? }
+
 // A word with no nucleus has no syllables. `stress` is an index of `syllables`.
 pub type Word {
   pub readonly sounds: List<SoundId>,
