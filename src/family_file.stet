@@ -1,13 +1,12 @@
 // Reads the file that describes a family, which has one statement on each line.
 import bitset { BitSet }
-import scan { ParseError, Scanner }
-import unicode
+import ./lines { Line, Mistake }
 import ./glossary { Glossary }
 import ./languages {
   Action, Change, Coinage, Entry, Family, Fate, Language, Loan, Part, PartKind, Refusal, Year,
 }
 import ./lexicon { Lexicon }
-import ./notation { Names, read_name, token_start }
+import ./notation { Names, read_name }
 import ./rule_notation { read_rule }
 import ./sounds { Inventory }
 import ./syllables { Onset, Prosody, StressPlace, StressRule }
@@ -20,17 +19,13 @@ pub fn read_family(text: Str) -> FamilyFile {
   var reader = Reader {}
   lines = text.trim_prefix("\u{feff}").lines()
   for index, written in lines {
-    // An accented letter is the same sound however the editor encoded it.
-    statement = unicode.nfc(written.cut(';').0).replace("\t", " ").replace("\u{a0}", " ")
-    if statement.is_blank() { continue }
-    reader.read_line(statement.trim_end(), index + 1) catch e {
-      fail ParseError { ..e, line: index + 1 }
-    }
+    var line = Line(written, index + 1)
+    if not line.is_at_end() { reader.read_line(edit line) }
   }
 
   family = reader.family else {
     message = "there's no `language` in this file"
-    fail ParseError { message, offset: 0, line: max(lines.size, 1), column: 1 }
+    fail Mistake { line: max(lines.size, 1), column: 1, message }
   }
 
   FamilyFile { inventory: reader.names.inventory, family }
@@ -64,47 +59,20 @@ type Keyword =
   | change
   | repeat
 
-fn Reader.read_line(edit self, statement: Str, number: Int) {
-  var line = scan.new(statement)
-  if unicode.char_indices(line.text).first_where(((_, char)) => char.is_unsafe_to_print())
-      is some((at, _)) {
-    fail line.error_at(at, "there's a control character here")
-  }
-
-  start = token_start(edit line)
-  keyword = Keyword.from_name(line.eat_chars_while(char => char is 'a'..='z')) else {
+fn Reader.read_line(edit self, edit line: Line) {
+  start = line.token_start()
+  keyword = Keyword.from_name(line.eat_while(char => char is 'a'..='z')) else {
     choices = Keyword.all.map(each => each.name).join(", ")
     fail line.error_at(start, "expected one of {choices}, or `;` for a comment")
   }
 
-  // Accents are only split for the sake of sounds. So each name, meaning or message that's taken
-  // from this text is put back in NFC.
-  text = line.text_since(0) + @split_accents(keyword, line.rest)
-  var split = scan.new(text)
-  _ = split.eat(line.text_since(0))
-  @read_statement(keyword, start, edit split, number) catch e {
-    column = unicode.nfc(text[..e.offset]).char_count() + 1
-    fail ParseError { ..e, message: unicode.nfc(e.message), column }
-  }
-}
-
-fn Reader.split_accents(self, keyword: Keyword, text: Str) -> Text {
   match keyword {
-    :word | :borrow | :coin => @names.inventory.alphabet.split_accents(text)
+    :word | :borrow | :coin => line.split_accents(@names.inventory.alphabet)
     :class | :nucleus | :heavy | :onsets | :change | :repeat =>
-      @names.symbols_and_classes().split_accents(text)
-    :feature | :sound | :stress | :language | :shift | :lose => text
+      line.split_accents(@names.symbols_and_classes())
+    :feature | :sound | :stress | :language | :shift | :lose => {}
   }
-}
 
-// Reads what follows the keyword at `start`.
-fn Reader.read_statement(
-  edit self,
-  keyword: Keyword,
-  start: Size,
-  edit line: Scanner,
-  number: Int,
-) {
   if edit @family is some(family) {
     read_event(
       @names,
@@ -113,7 +81,6 @@ fn Reader.read_statement(
       edit @glossaries,
       keyword,
       edit line,
-      number,
     ) catch Refusal(refusal) {
       fail line.error_at(start, explain(refusal))
     }
@@ -133,7 +100,7 @@ table explain(refusal: Refusal) -> Text {
 }
 
 // Reads a statement above the first language, or that language's own.
-fn Reader.read_declaration(edit self, keyword: Keyword, edit line: Scanner) {
+fn Reader.read_declaration(edit self, keyword: Keyword, edit line: Line) {
   if @misplaced(keyword) is some(message) { fail line.error_at(0, message) }
   @seen.add(keyword)
   if keyword is :nucleus | :heavy | :onsets | :stress { line.expect_token(":") }
@@ -169,11 +136,11 @@ fn Reader.misplaced(self, keyword: Keyword) -> Str? {
 }
 
 // Reads `C, [stop] [liquid]`.
-fn read_onsets(names: Names, edit line: Scanner) -> List<Onset> {
+fn read_onsets(names: Names, edit line: Line) -> List<Onset> {
   var onsets = List<Onset>()
   while onsets.is_empty() or line.eat_token(",") {
     var onset: Onset = [names.read_sounds(edit line).sounds]
-    while line.skip_to_token() is some(next) and next != ',' {
+    while line.peek_token() is some(next) and next != ',' {
       onset.push(names.read_sounds(edit line).sounds)
     }
 
@@ -184,16 +151,16 @@ fn read_onsets(names: Names, edit line: Scanner) -> List<Onset> {
 }
 
 // Reads `first`, `none`, or `penult if heavy else antepenult`.
-fn read_stress(edit line: Scanner) -> StressRule {
-  if eat_word(edit line, "none") { return StressRule {} }
+fn read_stress(edit line: Line) -> StressRule {
+  if line.eat_word("none") { return StressRule {} }
   var if_heavy = List<StressPlace>()
   loop {
-    start = token_start(edit line)
-    place = StressPlace.from_name(line.eat_word(letters))
+    start = line.token_start()
+    place = StressPlace.from_name(line.eat_letters())
       else fail line.error_at(start, "expected first, second, last, penult or antepenult")
-    if not eat_word(edit line, "if") { return StressRule { if_heavy, otherwise: place } }
-    expect_word(edit line, "heavy")
-    expect_word(edit line, "else")
+    if not line.eat_word("if") { return StressRule { if_heavy, otherwise: place } }
+    line.expect_word("heavy")
+    line.expect_word("else")
     if_heavy.push(place)
   }
 }
@@ -205,15 +172,14 @@ fn read_event(
   edit lexicon: Lexicon,
   edit glossaries: Map<Text, Glossary>,
   keyword: Keyword,
-  edit line: Scanner,
-  number: Int,
+  edit line: Line,
 ) {
   match keyword {
     :language => {
       name = read_name(edit line, "the language's name")
-      expect_word(edit line, "from")
+      line.expect_word("from")
       parent = read_name(edit line, "the parent's name")
-      expect_word(edit line, "at")
+      line.expect_word("at")
       family.branch(name, parent, read_year(edit line))
       lexicon = Lexicon()
     }
@@ -222,14 +188,14 @@ fn read_event(
         fail line.error_at(0, "a branch's new word needs a date, as in `borrow 900 kuning: king`")
       }
 
-      family.add_entry(read_entry(names, family, none, edit line, number))
+      family.add_entry(read_entry(names, family, none, edit line))
     }
     :borrow => {
       year = read_year(edit line)
       entry = if is_named_loan(names, family.latest, line) {
-        read_loan(family, edit glossaries, year, edit line, number)
+        read_loan(family, edit glossaries, year, edit line)
       } else {
-        read_entry(names, family, year, edit line, number)
+        read_entry(names, family, year, edit line)
       }
 
       family.add_entry(entry)
@@ -240,7 +206,7 @@ fn read_event(
       meaning = read_first_meaning(edit line)
       home = family.latest.name()
       family.add_entry(Entry {
-        line: number,
+        line: line.number,
         meaning,
         origin: :coined(coinage),
         home,
@@ -250,6 +216,7 @@ fn read_event(
     :shift => {
       year = read_word_year(family, edit line)
       entry = read_quoted(family.latest, edit lexicon, year, edit line)
+      line.expect_token(":")
       meaning = read_meaning(edit line)
       lexicon.add(entry, meaning)
       family.add_fate(entry, Fate { home: family.latest.name(), year, kind: :shift(meaning) })
@@ -260,7 +227,7 @@ fn read_event(
       family.add_fate(entry, Fate { home: family.latest.name(), year, kind: :loss })
     }
     :change | :repeat | :stress | :onsets => {
-      family.add_change(read_change(names, family, keyword, edit line, number))
+      family.add_change(read_change(names, family, keyword, edit line))
     }
     :feature | :sound | :class | :nucleus | :heavy => {
       fail line.error_at(0, "the whole family shares this, so it goes above the first language")
@@ -269,22 +236,23 @@ fn read_event(
 }
 
 // Reads `pater: father`.
-fn read_entry(
-  names: Names,
-  family: Family,
-  arrival: Year?,
-  edit line: Scanner,
-  number: Int,
-) -> Entry {
+fn read_entry(names: Names, family: Family, arrival: Year?, edit line: Line) -> Entry {
   spelling = read_spelling(names, family.latest.prosody_after(0), edit line)
   meaning = read_first_meaning(edit line)
-  Entry { line: number, meaning, origin: :spelled(spelling), home: family.latest.name(), arrival }
+  Entry {
+    line: line.number,
+    meaning,
+    origin: :spelled(spelling),
+    home: family.latest.name(),
+    arrival,
+  }
 }
 
 // A sound's symbol may begin with a quote too, so this first tries the loan as one that's spelled
 // out.
-fn is_named_loan(names: Names, language: Language, line: Scanner) -> Bool {
-  var ahead = scan.new(line.rest.trim_start())
+fn is_named_loan(names: Names, language: Language, line: Line) -> Bool {
+  var ahead = copy line
+  _ = ahead.token_start()
   _ = eat_mark_before_quote(edit ahead)
   if ahead.peek() != '"' { return false }
   _ = read_spelling(names, language.prosody_after(0), edit ahead) catch _ { return true }
@@ -296,22 +264,21 @@ fn read_loan(
   family: Family,
   edit glossaries: Map<Text, Glossary>,
   year: Year,
-  edit line: Scanner,
-  number: Int,
+  edit line: Line,
 ) -> Entry {
   family.latest.check_exists_before(year)
-  _ = line.skip_to_token()
+  _ = line.token_start()
   is_marked = eat_mark_before_quote(edit line)
   start = line.offset()
   name = read_quoted_name(edit line)
-  expect_word(edit line, "from")
+  line.expect_word("from")
   source = read_source_language(family, edit line)
   found = glossaries.get_or_insert_by(source.name(), () => Glossary(source)).find(name, year)
   named = only_word(found, "of {source.name()}", name, year, line, start)
   loan = Loan { source: source.name(), line: named.line, name, is_marked }
   meaning = read_first_meaning(edit line)
   Entry {
-    line: number,
+    line: line.number,
     meaning,
     origin: :borrowed(loan),
     home: family.latest.name(),
@@ -320,8 +287,8 @@ fn read_loan(
 }
 
 // Only an ancestor will do, since a rule in any other language would then reach a sister branch.
-fn read_source_language(family: Family, edit line: Scanner) -> read Language {
-  start = token_start(edit line)
+fn read_source_language(family: Family, edit line: Line) -> read Language {
+  start = line.token_start()
   name = read_name(edit line, "the source language's name")
   source = family.earlier.first_where(language => language.name() == name)
     else fail line.error_at(start, "the source has to be another language, above this line")
@@ -341,11 +308,11 @@ fn read_coinage(
   language: Language,
   edit lexicon: Lexicon,
   year: Year,
-  edit line: Scanner,
+  edit line: Line,
 ) -> Coinage {
   var parts = List<Part>(), marked: Size? = none
   while parts.is_empty() or line.eat_token("+") {
-    start = token_start(edit line)
+    start = line.token_start()
     marks_word = eat_mark_before_quote(edit line)
     kind: PartKind = if line.peek() == '"' {
       :quoted(read_quoted(language, edit lexicon, year, edit line).line)
@@ -358,42 +325,42 @@ fn read_coinage(
       marked = parts.size
     }
 
-    parts.push(Part { written: unicode.nfc(line.text_since(start)), kind })
+    parts.push(Part { written: line.text_since(start), kind })
   }
 
   Coinage { parts, marked }
 }
 
-fn eat_mark_before_quote(edit line: Scanner) -> Bool {
-  (line.rest.starts_with(`ˈ"`) and line.eat("ˈ")) or (line.rest.starts_with(`'"`) and line.eat("'"))
+fn eat_mark_before_quote(edit line: Line) -> Bool {
+  (line.starts_with(`ˈ"`) and line.eat("ˈ")) or (line.starts_with(`'"`) and line.eat("'"))
 }
 
 // Reads a new word's meaning. The colon in `pa:do: road` was likely typed for a length mark.
-fn read_first_meaning(edit line: Scanner) -> Text {
-  colon = token_start(edit line)
-  if line.rest.strip_prefix(":") is some(after)
-      and after.has(':')
-      and scan.new(after).peek() is some(next)
-      and not next.is_space() {
+fn read_first_meaning(edit line: Line) -> Text {
+  colon = line.token_start()
+  line.expect_token(":")
+  is_touching = line.peek() is some(next) and not next.is_space()
+  meaning = read_meaning(edit line)
+  if is_touching and meaning.has(':') {
     fail line.error_at(
       colon,
       "this colon ends the word, but another follows; write `ː` for a long sound, or put a space before the meaning",
     )
   }
 
-  read_meaning(edit line)
+  meaning
 }
 
-// Reads `: father`.
-fn read_meaning(edit line: Scanner) -> Text {
-  line.expect_token(":")
-  meaning = line.eat_chars_while(_ => true).trim()
+// Reads the rest of the line.
+fn read_meaning(edit line: Line) -> Text {
+  _ = line.token_start()
+  meaning = line.eat_while(_ => true)
   if meaning.is_empty() { fail line.error("expected the word's meaning") }
-  unicode.nfc(meaning)
+  meaning
 }
 
 // The date is checked first, since a name is looked up by what words mean after the lines above.
-fn read_word_year(family: Family, edit line: Scanner) -> Year {
+fn read_word_year(family: Family, edit line: Line) -> Year {
   year = read_year(edit line)
   family.check_word_year(year)
   year
@@ -404,19 +371,19 @@ fn read_quoted(
   language: Language,
   edit lexicon: Lexicon,
   year: Year,
-  edit line: Scanner,
+  edit line: Line,
 ) -> Frozen<Entry> {
-  start = token_start(edit line)
+  start = line.token_start()
   name = read_quoted_name(edit line)
   only_word(lexicon.find(language, name, year), "above this line", name, year, line, start)
 }
 
-fn read_quoted_name(edit line: Scanner) -> Text {
+fn read_quoted_name(edit line: Line) -> Text {
   if not line.eat("\"") {
     fail line.error("expected a word's meaning in quotes, as in \"sun\"")
   }
 
-  name = unicode.nfc(line.eat_until('"'))
+  name = line.eat_until('"')
   if not line.eat("\"") { fail line.error("expected `\"`") }
   name
 }
@@ -427,7 +394,7 @@ fn only_word(
   among: Str,
   name: Str,
   year: Year,
-  line: Scanner,
+  line: Line,
   start: Size,
 ) -> Frozen<Entry> {
   if found.is_empty() {
@@ -446,32 +413,29 @@ fn only_word(
 }
 
 // Reads `400 Lenition: p > b`. Without a name, a change goes by what's after the colon.
-fn read_change(
-  names: Names,
-  family: Family,
-  keyword: Keyword,
-  edit line: Scanner,
-  number: Int,
-) -> Change {
+fn read_change(names: Names, family: Family, keyword: Keyword, edit line: Line) -> Change {
   year = read_year(edit line)
-  title = line.eat_until(':').trim()
+  _ = line.token_start()
+  title = line.eat_until(':')
   line.expect_token(":")
-  body = line.rest.trim()
+  start = line.token_start()
   var prosody = copy family.latest.prosody_after(family.latest.changes.size)
-  (action, summary): (Action, Text) = if keyword is :stress {
+  action: Action = if keyword is :stress {
     prosody.stress = read_stress(edit line)
-    (:new_stress, "stress: {body}")
+    :new_stress
   } else if keyword is :onsets {
     prosody.onsets = read_onsets(names, edit line)
-    (:new_onsets, "onsets: {body}")
+    :new_onsets
   } else {
-    (:rule(read_rule(names, edit line, repeats: keyword is :repeat)), body)
+    :rule(read_rule(names, edit line, repeats: keyword is :repeat))
   }
 
-  name = if title.is_empty() { summary } else { title }
+  body = line.text_since(start)
+  summary = if action is :rule(_) { body } else { "{keyword.name}: {body}" }
+  name = if title.is_empty() { summary } else { title.trim_end() }
   Change {
-    line: number,
-    name: unicode.nfc(name),
+    line: line.number,
+    name,
     home: family.latest.name(),
     year,
     action,
@@ -479,16 +443,8 @@ fn read_change(
   }
 }
 
-fn read_year(edit line: Scanner) -> Year {
-  start = token_start(edit line)
-  line.eat_chars_while(char => char is not ' ' | ':').to_int()
+fn read_year(edit line: Line) -> Year {
+  start = line.token_start()
+  line.eat_while(char => char is not ' ' | ':').to_int()
     else fail line.error_at(start, "expected a year, such as 400 or -1200")
-}
-
-const letters = ascii_set_where(byte => byte.is_letter())
-
-fn eat_word(edit line: Scanner, word: Str) -> Bool { line.eat_keyword(word, letters) }
-
-fn expect_word(edit line: Scanner, word: Str) {
-  if not eat_word(edit line, word) { fail line.error("expected `{word}`") }
 }

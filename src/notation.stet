@@ -1,7 +1,6 @@
 // Reads the notation for features, sounds and classes, on which the rest of a file builds.
 import bitset { BitSet }
-import scan { Scanner }
-import unicode
+import ./lines { Line }
 import ./accents { Alphabet }
 import ./patterns { Item, Variable }
 import ./sounds { Feature, Inventory, Sound, SoundId, Taken, Value, find_value, unset, with_values }
@@ -26,33 +25,27 @@ const punctuation = "[]\{}()#.,/>→*$@:;+∅ˈ"
 
 fn is_name_char(char: Char) -> Bool { not char.is_space() and not punctuation.contains("{char}") }
 
-// Skips any spaces, and returns where the next token starts.
-pub fn token_start(edit line: Scanner) -> Size {
-  _ = line.skip_to_token()
-  line.offset()
-}
-
-pub fn read_name(edit line: Scanner, what: Str) -> Text {
-  start = token_start(edit line)
-  name = line.eat_chars_while(char => is_name_char(char))
+pub fn read_name(edit line: Line, what: Str) -> Text {
+  start = line.token_start()
+  name = line.eat_while(char => is_name_char(char))
   if name.is_empty() or name.starts_with("-") { fail line.error_at(start, "expected {what}") }
-  unicode.nfc(name)
+  name
 }
 
 // Reads `voiced`, or `place: labial velar`.
-pub fn Names.read_feature(edit self, edit line: Scanner) {
+pub fn Names.read_feature(edit self, edit line: Line) {
   name = @read_new_feature_name(edit line, [])
   var names: List<Text> = [name]
   has_values = line.eat_token(":")
-  while has_values and (names.size == 1 or line.skip_to_token() is not none) {
+  while has_values and (names.size == 1 or line.peek_token() is not none) {
     names.push(@read_new_feature_name(edit line, names))
   }
 
   @inventory.add_feature(Feature { name, values: if has_values { names[1..] } else { names } })
 }
 
-fn Names.read_new_feature_name(self, edit line: Scanner, on_this_line: [Text]) -> Text {
-  start = token_start(edit line)
+fn Names.read_new_feature_name(self, edit line: Line, on_this_line: [Text]) -> Text {
+  start = line.token_start()
   name = read_name(edit line, "a name")
   if position_named(name) is not none {
     fail line.error_at(start, "`{name}` is built in, as a position in the word")
@@ -72,14 +65,14 @@ fn position_named(name: Str) -> Position? {
 }
 
 // Reads `p: [labial stop]`, or `b: p[voiced]`.
-pub fn Names.read_sound(edit self, edit line: Scanner) {
-  start = token_start(edit line)
+pub fn Names.read_sound(edit self, edit line: Line) {
+  start = line.token_start()
   symbol = @read_new_symbol(edit line)
   line.expect_token(":")
   var base = List.filled(@inventory.features.size, Size(unset))
-  if line.skip_to_token() != '[' { base = @inventory.sounds[@read_symbol(edit line)].choices }
+  if line.peek_token() != '[' { base = @inventory.sounds[@read_symbol(edit line)].choices }
 
-  brackets_start = token_start(edit line)
+  brackets_start = line.token_start()
   brackets = @read_brackets(edit line)
   if brackets != (Brackets { values: brackets.values }) {
     fail line.error_at(brackets_start, "a sound is declared by the values that it has, and no more")
@@ -92,15 +85,15 @@ pub fn Names.read_sound(edit self, edit line: Scanner) {
 }
 
 // Reads `V: [vowel]`, or `P: {p t k}`.
-pub fn Names.read_class(edit self, edit line: Scanner) {
+pub fn Names.read_class(edit self, edit line: Line) {
   name = @read_new_symbol(edit line)
   line.expect_token(":")
   class = @read_sounds(edit line)
   @classes[name] = class
 }
 
-fn Names.read_new_symbol(self, edit line: Scanner) -> Text {
-  start = token_start(edit line)
+fn Names.read_new_symbol(self, edit line: Line) -> Text {
+  start = line.token_start()
   symbol = read_name(edit line, "a symbol")
   if symbol.has('-') or symbol.has('_') or symbol[0] is '0' | '\'' {
     fail line.error_at(start, "a symbol can't have - or _ in it, or begin with 0 or '")
@@ -121,8 +114,8 @@ pub fn Names.symbols_and_classes(self) -> Alphabet {
 }
 
 // Reads the longest declared symbol that comes next.
-pub fn Names.read_symbol(self, edit line: Scanner) -> SoundId {
-  sound = @inventory.alphabet.longest(line.rest) else {
+pub fn Names.read_symbol(self, edit line: Line) -> SoundId {
+  sound = line.peek_symbol(@inventory.alphabet) else {
     next = line.peek() else fail line.error("expected a sound")
     if not is_name_char(next) or next is '_' | '-' { fail line.error("expected a sound") }
     fail line.error("`{next}` isn't a declared sound")
@@ -133,11 +126,11 @@ pub fn Names.read_symbol(self, edit line: Scanner) -> SoundId {
 }
 
 // Reads a sound, the name of a class, or a list in braces.
-pub fn Names.read_named(self, edit line: Scanner) -> Class {
+pub fn Names.read_named(self, edit line: Line) -> Class {
   if line.eat("\{") { return @read_list(edit line) }
   sound_size =
-    @inventory.alphabet.longest(line.rest).map(id => @inventory.sounds[id].symbol.size) else 0
-  longer = @classes.keys().filter(name => name.size > sound_size and line.rest.starts_with(name))
+    line.peek_symbol(@inventory.alphabet).map(id => @inventory.sounds[id].symbol.size) else 0
+  longer = @classes.keys().filter(name => name.size > sound_size and line.starts_with(name))
   if longer.max_by(name => name.size) is some(name) {
     _ = line.eat(name)
     return @classes[name]
@@ -148,18 +141,18 @@ pub fn Names.read_named(self, edit line: Scanner) -> Class {
 }
 
 // If a list has commas, they alone separate its members. Otherwise spaces do.
-fn Names.read_list(self, edit line: Scanner) -> Class {
-  has_commas = has_comma_outside_brackets(line.rest.cut('}').0)
+fn Names.read_list(self, edit line: Line) -> Class {
+  has_commas = has_comma_outside_brackets(line.peek_until('}'))
   var union = Class { sounds: BitSet(), listed: [] }
   loop {
-    start = token_start(edit line)
+    start = line.token_start()
     sounds = @read_member(edit line, has_commas)
-    written = Text(line.text_since(start).trim_end())
+    written = line.text_since(start)
     is_closed = line.eat_token("}")
     if not is_closed and line.is_at_end() { fail line.error("expected `}`") }
     [member] = sounds else fail line.error_at(
       start,
-      "`{written}` is several sounds, but each member of a list is one",
+      "`{written.trim_end()}` is several sounds, but each member of a list is one",
     )
 
     union.include(member)
@@ -173,12 +166,12 @@ fn has_comma_outside_brackets(text: Str) -> Bool {
 }
 
 // Reads as far as a list's next separator, or its end.
-fn Names.read_member(self, edit line: Scanner, has_commas: Bool) -> List<Class> {
+fn Names.read_member(self, edit line: Line, has_commas: Bool) -> List<Class> {
   var sounds = List<Class>()
   while sounds.is_empty() or line.peek() is not none | some(' ' | ',' | '}') {
     if line.peek() == '{' { fail line.error("a list can't have braces inside it") }
     sounds.push(@read_sounds(edit line))
-    if has_commas { _ = line.skip_to_token() }
+    if has_commas { _ = line.token_start() }
   }
 
   sounds
@@ -194,8 +187,8 @@ fn Class.include(edit self, member: Class) {
 }
 
 // Reads an item that stands for the same sounds wherever in a word they are.
-pub fn Names.read_sounds(self, edit line: Scanner) -> Class {
-  start = token_start(edit line)
+pub fn Names.read_sounds(self, edit line: Line) -> Class {
+  start = line.token_start()
   (item, listed) = @read_item(edit line)
   if not item.positions.is_empty() or not item.variables.is_empty() {
     fail line.error_at(start, "a position or a variable can't be used here")
@@ -206,8 +199,8 @@ pub fn Names.read_sounds(self, edit line: Scanner) -> Class {
 
 // Reads an item such as `V`, `[stop -voiced]`, `{e o}[stressed]` or `C$1`. Also returns the sounds
 // that it listed, if it listed them.
-pub fn Names.read_item(self, edit line: Scanner) -> (Item, List<SoundId>?) {
-  start = token_start(edit line)
+pub fn Names.read_item(self, edit line: Line) -> (Item, List<SoundId>?) {
+  start = line.token_start()
   var class = Class { sounds: @every_sound() }
   if line.peek() is not some('[' | '$') { class = @read_named(edit line) }
 
@@ -234,18 +227,18 @@ fn Brackets.admits(self, sound: Sound) -> Bool {
     and @without.all(value => sound.choices[value.feature] != value.choice)
 }
 
-pub fn read_sound_variable(edit line: Scanner) -> Variable {
+pub fn read_sound_variable(edit line: Line) -> Variable {
   line.expect_token("$")
-  number = line.eat_chars_while(char => char.is_digit())
+  number = line.eat_while(char => char.is_digit())
   if number.is_empty() { fail line.error("expected a number after `$`") }
   :sound(number)
 }
 
-pub fn Names.read_brackets(self, edit line: Scanner) -> Brackets {
+pub fn Names.read_brackets(self, edit line: Line) -> Brackets {
   line.expect_token("[")
   var brackets = Brackets {}, features_given = Set<Size>()
   while not line.eat_token("]") {
-    start = token_start(edit line)
+    start = line.token_start()
     if @read_condition(edit line, edit brackets) is some(feature)
         and not features_given.add(feature) {
       fail line.error_at(start, "`{@inventory.features[feature].name}` is given twice")
@@ -258,7 +251,7 @@ pub fn Names.read_brackets(self, edit line: Scanner) -> Brackets {
 }
 
 // Reads one word between brackets. If it settles the value of a feature, returns that feature.
-fn Names.read_condition(self, edit line: Scanner, edit brackets: Brackets) -> Size? {
+fn Names.read_condition(self, edit line: Line, edit brackets: Brackets) -> Size? {
   start = line.offset()
   if line.eat("@") {
     name = read_name(edit line, "a feature")

@@ -1,10 +1,9 @@
-import scan
 import ./samples
 
 // Returns the symbols that an item stands for, or what's wrong with it.
 fn meaning(text: Str) -> Text {
   names = samples.names()
-  var line = scan.new(text)
+  var line = Line(text)
   class = names.read_sounds(edit line) catch e { return "{e.column}: {e.message}" }
   (class.listed else class.sounds.list()).map(id => names.inventory.sounds[id].symbol).join(" ")
 }
@@ -59,7 +58,7 @@ test "a list has just the members that were set apart, or is refused" (members: 
 }
 
 fn sound_mistake(text: Str) -> Text {
-  var names = samples.names(), line = scan.new(text)
+  var names = samples.names(), line = Line(text)
   names.read_sound(edit line) catch e { return e.message }
   ""
 }
@@ -75,7 +74,7 @@ test sound_mistake {
 }
 
 fn feature_mistake(text: Str) -> Text {
-  var names = Names {}, line = scan.new(text)
+  var names = Names {}, line = Line(text)
   names.read_feature(edit line) catch e { return e.message }
   ""
 }

@@ -1,11 +1,11 @@
-import scan
+import ./lines { Line }
 import ./rule_notation { read_environments }
 import ./samples
 
 // Returns the positions in the word at which one item is in one of the environments.
 fn found(item: Str, environments: Str, text: Str) -> List<Int> {
   names = samples.names()
-  var item_line = scan.new(item), line = scan.new(environments)
+  var item_line = Line(item), line = Line(environments)
   pattern = Pattern {
     target: [names.read_item(edit item_line).0],
     environments: read_environments(names, edit line),

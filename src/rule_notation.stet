@@ -1,6 +1,6 @@
 // Reads a rule, in terms of the names that have been declared.
-import scan { Scanner }
-import ./notation { Brackets, Names, read_sound_variable, token_start }
+import ./lines { Line }
+import ./notation { Brackets, Names, read_sound_variable }
 import ./patterns { Environment, Item, Pattern, Term, Variable }
 import ./sound_change { Base, Output, Rule }
 import ./sounds { SoundId }
@@ -9,15 +9,15 @@ import ./sounds { SoundId }
 data Target { item: Item, listed: List<SoundId>? }
 
 // Reads `TARGET > RESULT / ENVIRONMENTS // EXCEPTIONS`, of which the last two are optional.
-pub fn read_rule(names: Names, edit line: Scanner, repeats: Bool) -> Rule {
+pub fn read_rule(names: Names, edit line: Line, repeats: Bool) -> Rule {
   targets = read_targets(names, edit line)
-  result_start = token_start(edit line)
+  result_start = line.token_start()
   outputs = read_outputs(names, edit line, targets)
   if targets.is_empty() and outputs.is_empty() {
     fail line.error_at(result_start, "this rule turns nothing into nothing")
   }
 
-  has_environments = not line.rest.starts_with("//") and line.eat("/")
+  has_environments = not line.starts_with("//") and line.eat("/")
   environments: List<Environment> = if has_environments {
     read_environments(names, edit line)
   } else {
@@ -39,11 +39,11 @@ pub fn read_rule(names: Names, edit line: Scanner, repeats: Bool) -> Rule {
   Rule { pattern, outputs, repeats }
 }
 
-fn eat_nothing(edit line: Scanner) -> Bool { line.eat_token("∅") or line.eat_token("0") }
-fn eat_arrow(edit line: Scanner) -> Bool { [">", "->", "→"].any(arrow => line.eat_token(arrow)) }
+fn eat_nothing(edit line: Line) -> Bool { line.eat_token("∅") or line.eat_token("0") }
+fn eat_arrow(edit line: Line) -> Bool { [">", "->", "→"].any(arrow => line.eat_token(arrow)) }
 
 // Reads as far as the end of the arrow.
-fn read_targets(names: Names, edit line: Scanner) -> List<Target> {
+fn read_targets(names: Names, edit line: Line) -> List<Target> {
   var targets = List<Target>()
   is_insertion = eat_nothing(edit line)
   while (targets.is_empty() and not is_insertion) or not eat_arrow(edit line) {
@@ -59,10 +59,10 @@ fn read_targets(names: Names, edit line: Scanner) -> List<Target> {
   targets
 }
 
-fn read_outputs(names: Names, edit line: Scanner, targets: [Target]) -> List<Output> {
+fn read_outputs(names: Names, edit line: Line, targets: [Target]) -> List<Output> {
   start = line.offset()
   var outputs = List<Output>(), places = 0
-  while line.skip_to_token() is some(next) and next != '/' {
+  while line.peek_token() is some(next) and next != '/' {
     if not eat_nothing(edit line) { outputs.push(read_output(names, edit line, targets, places)) }
 
     places += 1
@@ -79,7 +79,7 @@ fn read_outputs(names: Names, edit line: Scanner, targets: [Target]) -> List<Out
 const misaligned =
   "brackets or a list in the result change the item opposite them, so both sides need as many items"
 
-fn read_output(names: Names, edit line: Scanner, targets: [Target], place: Size) -> Output {
+fn read_output(names: Names, edit line: Line, targets: [Target], place: Size) -> Output {
   refuse_touching_variable(names, line)
   base = read_base(names, edit line, targets, place)
   start = line.offset()
@@ -101,7 +101,7 @@ fn read_output(names: Names, edit line: Scanner, targets: [Target], place: Size)
 
 // In a target `C$1` is one sound, so a result mustn't take it for two. This looks ahead, since
 // whatever else is wrong with the `C` is beside the point.
-fn refuse_touching_variable(names: Names, line: Scanner) {
+fn refuse_touching_variable(names: Names, line: Line) {
   var ahead = copy line
   is_variable = ahead.peek() == '$'
   if is_variable {
@@ -124,7 +124,7 @@ fn refuse_touching_variable(names: Names, line: Scanner) {
   )
 }
 
-fn read_base(names: Names, edit line: Scanner, targets: [Target], place: Size) -> Base {
+fn read_base(names: Names, edit line: Line, targets: [Target], place: Size) -> Base {
   if line.peek() == '[' { return :matched(place) }
   if line.peek() == '$' { return :remembered(read_sound_variable(edit line)) }
 
@@ -147,7 +147,7 @@ fn read_base(names: Names, edit line: Scanner, targets: [Target], place: Size) -
 }
 
 // Reads a list such as `V _ V, _ #`.
-pub fn read_environments(names: Names, edit line: Scanner) -> List<Environment> {
+pub fn read_environments(names: Names, edit line: Line) -> List<Environment> {
   var environments = List<Environment>()
   while environments.is_empty() or line.eat_token(",") {
     before = read_terms(names, edit line)
@@ -159,16 +159,16 @@ pub fn read_environments(names: Names, edit line: Scanner) -> List<Environment> 
   environments
 }
 
-fn read_terms(names: Names, edit line: Scanner) -> List<Term> {
+fn read_terms(names: Names, edit line: Line) -> List<Term> {
   var terms = List<Term>()
-  while line.skip_to_token() is some(next) and next is not '_' | ',' | '/' {
+  while line.peek_token() is some(next) and next is not '_' | ',' | '/' {
     terms.push(read_term(names, edit line))
   }
 
   terms
 }
 
-fn read_term(names: Names, edit line: Scanner) -> Term {
+fn read_term(names: Names, edit line: Line) -> Term {
   if line.eat("#") { return :word_edge }
   if line.eat(".") { return :syllable_break }
   is_optional = line.eat("(")

@@ -1,8 +1,7 @@
-import scan
 import ./samples
 
 fn rule_mistake(text: Str) -> Text {
-  var line = scan.new(text)
+  var line = Line(text)
   _ = read_rule(samples.names(), edit line, false) catch e { return "{e.column}: {e.message}" }
   ""
 }
@@ -67,9 +66,9 @@ test "a result has the sounds that the same text has in a target, or is refused"
     .map(((piece, is_spaced)) => result_pieces[piece] + if is_spaced { " " } else { "" })
     .join("")
   names = samples.names()
-  var as_target = scan.new("{text} >")
+  var as_target = Line("{text} >")
   count = read_targets(names, edit as_target).size
-  var line = scan.new("{"P ".repeat(count)}> {text} / $1 $2 $12 _")
+  var line = Line("{"P ".repeat(count)}> {text} / $1 $2 $12 _")
   outcome = "{read_rule(names, edit line, false).outputs.size} sounds" catch e { e.message }
 
   for at in 0..pieces.size - 1 {

@@ -1,5 +1,5 @@
 // A small inventory that tests share.
-import scan
+import ./lines { Line }
 import ./family_file { FamilyFile, read_family }
 import ./notation { Names }
 import ./syllables { Prosody, StressRule }
@@ -46,17 +46,17 @@ pub fn names() -> Names {
   var all = Names {}
   {
     for text in features {
-      var line = scan.new(text)
+      var line = Line(text)
       all.read_feature(edit line)
     }
 
     for text in sounds {
-      var line = scan.new(text)
+      var line = Line(text)
       all.read_sound(edit line)
     }
 
     for text in classes {
-      var line = scan.new(text)
+      var line = Line(text)
       all.read_class(edit line)
     }
   } catch e {
@@ -76,7 +76,7 @@ pub fn prosody(all: Names) -> Prosody {
 }
 
 pub fn word(all: Names, text: Str) -> Word {
-  var line = scan.new(text)
+  var line = Line(text)
   spelling = read_spelling(all, prosody(all), edit line)
   Word(spelling.sounds, spelling.stressed, prosody(all))
 }

@@ -1,10 +1,10 @@
-import scan
+import ./lines { Line, Mistake }
 import ./rule_notation { read_rule }
 import ./samples
 
 fn changed(rule_text: Str, text: Str, repeats: Bool) -> Text {
   names = samples.names()
-  var line = scan.new(rule_text)
+  var line = Line(rule_text)
   rule = read_rule(names, edit line, repeats)
   word = rule.apply(
     samples.word(names, text),
@@ -131,7 +131,7 @@ test "a rule that's accepted never panics" (parts: (Picks, Picks, Picks, Picks),
   rule = "{picked(parts.0, targets)} > {picked(parts.1, results)}"
     + " / {picked(parts.2, terms)} _ {picked(parts.3, terms)}"
   for word in ["a", "st", "attiˈkanpa"] {
-    spelled = changed(rule, word, repeats) catch scan.ParseError(_) { return }
+    spelled = changed(rule, word, repeats) catch Mistake(_) { return }
     expect not spelled.is_empty()
   }
 }

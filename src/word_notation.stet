@@ -1,6 +1,6 @@
 // Reads a word that's spelled out.
-import scan { Scanner }
-import ./notation { Names, token_start }
+import ./lines { Line }
+import ./notation { Names }
 import ./sounds { SoundId }
 import ./syllables { Prosody }
 import ./words { Spelling }
@@ -10,10 +10,10 @@ import ./words { Spelling }
 pub fn read_spelling(
   names: Names,
   prosody: Prosody,
-  edit line: Scanner,
+  edit line: Line,
   ends: [Char] = [':'],
 ) -> Spelling {
-  start = token_start(edit line)
+  start = line.token_start()
   var sounds = List<SoundId>(), mark: Size? = none
   while sounds.is_empty()
       or line.peek() is some(next) and not ends.has(next) and not next.is_space() {

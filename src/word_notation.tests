@@ -1,4 +1,3 @@
-import scan
 import ./family_file { read_family }
 import ./samples
 import ./words { Word }
@@ -37,7 +36,7 @@ test "a printed word reads back with the same sounds and stress" (ids: Symbols, 
   word = Word(ids.map(id => Size(id)), mark.map(at => Size(at)), prosody)
   printed = word.spell(file.inventory)
 
-  var line = scan.new(printed)
+  var line = Line(printed)
   again = read_spelling(Names { inventory: file.inventory }, prosody, edit line)
   expect (printed, again.sounds, again.stressed) == (printed, word.sounds, word.stressed_sound())
 }
