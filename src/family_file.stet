@@ -5,7 +5,6 @@ import ./glossary { Glossary }
 import ./languages {
   Action, Change, Coinage, Entry, Family, Fate, Language, Loan, Part, PartKind, Refusal, Year,
 }
-import ./lexicon { Lexicon }
 import ./notation { Names, read_name }
 import ./rule_notation { read_rule }
 import ./sounds { Inventory }
@@ -31,15 +30,13 @@ pub fn read_family(text: Str) -> FamilyFile {
   FamilyFile { inventory: reader.names.inventory, family }
 }
 
-// `prosody` is the one that the family starts with, and `lexicon` is of its latest language.
-// `glossaries` has one for each language that a loan has named so far.
+// `prosody` is the one that the family starts with.
 type Reader {
   names: Names = Names {},
   prosody: Prosody = Prosody { nuclei: BitSet(), onsets: [] },
   seen: Set<Keyword> = Set(),
   family: Family? = none,
-  lexicon: Lexicon = Lexicon(),
-  glossaries: Map<Text, Glossary> = Map(),
+  glossary: Glossary = Glossary(),
 }
 
 type Keyword =
@@ -74,14 +71,7 @@ fn Reader.read_line(edit self, edit line: Line) {
   }
 
   if edit @family is some(family) {
-    read_event(
-      @names,
-      edit family,
-      edit @lexicon,
-      edit @glossaries,
-      keyword,
-      edit line,
-    ) catch Refusal(refusal) {
+    read_event(@names, edit family, edit @glossary, keyword, edit line) catch Refusal(refusal) {
       fail line.error_at(start, explain(refusal))
     }
   } else {
@@ -169,8 +159,7 @@ fn read_stress(edit line: Line) -> StressRule {
 fn read_event(
   names: Names,
   edit family: Family,
-  edit lexicon: Lexicon,
-  edit glossaries: Map<Text, Glossary>,
+  edit glossary: Glossary,
   keyword: Keyword,
   edit line: Line,
 ) {
@@ -181,7 +170,6 @@ fn read_event(
       parent = read_name(edit line, "the parent's name")
       line.expect_word("at")
       family.branch(name, parent, read_year(edit line))
-      lexicon = Lexicon()
     }
     :word => {
       if not family.earlier.is_empty() {
@@ -193,7 +181,7 @@ fn read_event(
     :borrow => {
       year = read_year(edit line)
       entry = if is_named_loan(names, family.latest, line) {
-        read_loan(family, edit glossaries, year, edit line)
+        read_loan(family, edit glossary, year, edit line)
       } else {
         read_entry(names, family, year, edit line)
       }
@@ -202,7 +190,7 @@ fn read_event(
     }
     :coin => {
       year = read_word_year(family, edit line)
-      coinage = read_coinage(names, family.latest, edit lexicon, year, edit line)
+      coinage = read_coinage(names, family, edit glossary, year, edit line)
       meaning = read_first_meaning(edit line)
       home = family.latest.name()
       family.add_entry(Entry {
@@ -215,15 +203,14 @@ fn read_event(
     }
     :shift => {
       year = read_word_year(family, edit line)
-      entry = read_quoted(family.latest, edit lexicon, year, edit line)
+      entry = read_quoted(family, edit glossary, year, edit line)
       line.expect_token(":")
       meaning = read_meaning(edit line)
-      lexicon.add(entry, meaning)
       family.add_fate(entry, Fate { home: family.latest.name(), year, kind: :shift(meaning) })
     }
     :lose => {
       year = read_word_year(family, edit line)
-      entry = read_quoted(family.latest, edit lexicon, year, edit line)
+      entry = read_quoted(family, edit glossary, year, edit line)
       family.add_fate(entry, Fate { home: family.latest.name(), year, kind: :loss })
     }
     :change | :repeat | :stress | :onsets => {
@@ -260,12 +247,7 @@ fn is_named_loan(names: Names, language: Language, line: Line) -> Bool {
 }
 
 // Reads `ˈ"stone" from Old: gem`.
-fn read_loan(
-  family: Family,
-  edit glossaries: Map<Text, Glossary>,
-  year: Year,
-  edit line: Line,
-) -> Entry {
+fn read_loan(family: Family, edit glossary: Glossary, year: Year, edit line: Line) -> Entry {
   family.latest.check_exists_before(year)
   _ = line.token_start()
   is_marked = eat_mark_before_quote(edit line)
@@ -273,7 +255,7 @@ fn read_loan(
   name = read_quoted_name(edit line)
   line.expect_word("from")
   source = read_source_language(family, edit line)
-  found = glossaries.get_or_insert_by(source.name(), () => Glossary(source)).find(name, year)
+  found = glossary.find_in_source(source, name, year)
   named = only_word(found, "of {source.name()}", name, year, line, start)
   loan = Loan { source: source.name(), line: named.line, name, is_marked }
   meaning = read_first_meaning(edit line)
@@ -305,8 +287,8 @@ fn read_source_language(family: Family, edit line: Line) -> read Language {
 // Reads `ˈ"sun" + "stone" + ni`.
 fn read_coinage(
   names: Names,
-  language: Language,
-  edit lexicon: Lexicon,
+  family: Family,
+  edit glossary: Glossary,
   year: Year,
   edit line: Line,
 ) -> Coinage {
@@ -315,9 +297,9 @@ fn read_coinage(
     start = line.token_start()
     marks_word = eat_mark_before_quote(edit line)
     kind: PartKind = if line.peek() == '"' {
-      :quoted(read_quoted(language, edit lexicon, year, edit line).line)
+      :quoted(read_quoted(family, edit glossary, year, edit line).line)
     } else {
-      :spelled(read_spelling(names, language.prosody_after(0), edit line, ends: [':', '+']))
+      :spelled(read_spelling(names, family.latest.prosody_after(0), edit line, ends: [':', '+']))
     }
 
     if marks_word or (kind is :spelled(spelling) and spelling.stressed is not none) {
@@ -368,14 +350,14 @@ fn read_word_year(family: Family, edit line: Line) -> Year {
 
 // Reads `"father"`, and returns the one word that means that in a year.
 fn read_quoted(
-  language: Language,
-  edit lexicon: Lexicon,
+  family: Family,
+  edit glossary: Glossary,
   year: Year,
   edit line: Line,
 ) -> Frozen<Entry> {
   start = line.token_start()
   name = read_quoted_name(edit line)
-  only_word(lexicon.find(language, name, year), "above this line", name, year, line, start)
+  only_word(glossary.find_in_latest(family, name, year), "above this line", name, year, line, start)
 }
 
 fn read_quoted_name(edit line: Line) -> Text {

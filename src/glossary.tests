@@ -1,4 +1,4 @@
-import ./languages { answers_to }
+import ./languages { Fate }
 import ./samples
 
 const lives = """
@@ -20,7 +20,9 @@ const lives = """
 
 // Returns the first meaning of each word that's found in Old.
 fn found_in_old(name: Str, year: Year) -> List<Text> {
-  Glossary(samples.family(lives).family.earlier[0]).find(name, year).map(entry => entry.meaning)
+  var glossary = Glossary()
+  old_language = samples.family(lives).family.earlier[0]
+  glossary.find_in_source(old_language, name, year).map(entry => entry.meaning)
 }
 
 test "a name goes by what words mean at the end of the year" {
@@ -40,7 +42,7 @@ test "a word is found from the year that it arrives, but not in the year that it
 test "it finds just what a search of that year's language does" {
   years: List<Year> = [Int.min_value(), Int.max_value()] + List.filled_by(42, year => Int(year))
   for language in samples.family(lives).family.languages() {
-    glossary = Glossary(language)
+    var glossary = Glossary()
     for year in years {
       then = language.as_of(year)
       for name in ["stone", "rock", "sun", "seed", "pip", "mother", "moon", ""] {
@@ -48,8 +50,20 @@ test "it finds just what a search of that year's language does" {
           then.loss_of(entry) is none and answers_to(then.meaning_of(entry), name)
         })
 
-        expect glossary.find(name, year) == searched
+        expect glossary.find_in_source(language, name, year) == searched
       }
     }
   }
+}
+
+test "it notices a shift and a new language without being told" {
+  var family = samples.family("language Old\nword pa: stone").family, glossary = Glossary()
+  stone = glossary.find_in_latest(family, "stone", 10)
+  family.add_fate(stone[0], Fate { home: "Old", year: 10, kind: :shift("seed") })
+  expect glossary.find_in_latest(family, "seed", 10) == stone
+  expect glossary.find_in_latest(family, "stone", 10) == []
+
+  family.branch("West", "Old", 9)
+  expect glossary.find_in_latest(family, "stone", 10) == stone
+  expect glossary.find_in_latest(family, "seed", 10) == []
 }

@@ -243,10 +243,12 @@ pub fn Language.check_exists_before(self, year: Year) {
 }
 
 // Languages are written one after another, and only the latest can be added to. `word_year` is the
-// date of the last coinage, shift or loss that's written in it.
+// date of the last coinage, shift or loss that's written in it, and `shifted` has the word of each
+// of its shifts in turn.
 pub type Family {
   pub readonly earlier: List<Language>,
   pub readonly latest: Language,
+  pub readonly shifted: List<Frozen<Entry>>,
   word_year: Year?,
 }
   // Once the next language has begun, nothing alters the ones before it.
@@ -258,7 +260,7 @@ pub type Family {
 pub fn Family.new(ancestor: Str, take first_prosody: Prosody) -> Family {
   stage = Stage { name: ancestor, split: none }
   latest = Language { stage, ancestors: [], first_prosody, changes: [], entries: [], fates: Map() }
-  Family { earlier: [], latest, word_year: none }
+  Family { earlier: [], latest, shifted: [], word_year: none }
 }
 
 // Every parent comes before its children.
@@ -292,6 +294,7 @@ pub fn Family.branch(edit self, name: Str, parent: Str, year: Year) {
   if @find(name) is not none { fail Refusal.name_taken }
   child = (@find(parent) else fail Refusal.no_such_parent).branch(name, year)
   @earlier.push(replace(edit @latest, child))
+  @shifted.clear()
   @word_year = none
 }
 
@@ -365,7 +368,7 @@ pub fn Family.check_word_year(self, year: Year) {
   if @word_year is some(latest) and year < latest { fail Refusal.word_out_of_order(latest) }
 }
 
-pub fn Family.add_fate(edit self, entry: Entry, take fate: Fate) {
+pub fn Family.add_fate(edit self, entry: Frozen<Entry>, take fate: Fate) {
   require fate.home == @latest.name()
   require @latest.loss_of(entry) is none
 
@@ -402,5 +405,6 @@ pub fn Family.add_fate(edit self, entry: Entry, take fate: Fate) {
 
   @check_word_year(fate.year)
   @word_year = fate.year
+  if fate.kind is :shift(_) { @shifted.push(entry) }
   @latest.fates.get_or_insert(entry.line, []).push(Frozen.of(fate))
 }
