@@ -169,6 +169,11 @@ pub fn Language.prosody_after(self, count: Size) -> read Prosody {
   if count == 0 { @first_prosody } else { @changes[count - 1].prosody }
 }
 
+// Returns the words that are written under this language, which come after those it inherited.
+pub fn Language.own_entries(self) -> [Frozen<Entry>] {
+  @entries[@entries.partition_point(entry => entry.home != @name())..]
+}
+
 pub fn Language.entry_at(self, line: Int) -> Frozen<Entry> {
   claim result.line == line and any entry in @entries { identical(entry, result) }
 

@@ -1,7 +1,7 @@
 // Finds the languages that words are borrowed from, whether or not they're shown.
 import ./languages { Entry, Family, Language }
 import ./sounds { Inventory }
-import ./part_forms { Lender, PartForms }
+import ./part_forms { Lender, PartForms, add_parts }
 
 // A source is written above its borrower. So going down the file, a lender's own lenders are always
 // known already, and each is worked out only once.
@@ -32,18 +32,15 @@ pub fn find_lenders(family: Family, wanted: [Frozen<Entry>], inventory: Inventor
 // `lent` has the lines of those that are borrowed, by their source.
 type Trail { needed: Set<Int>, lent: Map<Text, List<Int>> = Map() }
 
-// Goes through the words that are written under one language, which come after those it inherited.
+// `add_parts` does the walk within one language. This carries it across that language's loans, to
+// words that are written under an earlier one.
 fn Trail.follow(edit self, language: Language) {
-  for entry in reverse language.entries {
-    if entry.home != language.name() { return }
-    if not @needed.has(entry.line) { continue }
-    match entry.origin {
-      :spelled(_) => {}
-      :coined(coinage) => @needed.extend(coinage.quoted_lines())
-      :borrowed(loan) => {
-        @needed.add(loan.line)
-        @lent.get_or_insert(loan.source, []).push(loan.line)
-      }
+  entries = language.own_entries()
+  add_parts(entries, edit @needed)
+  for entry in entries {
+    if entry.origin is :borrowed(loan) and @needed.has(entry.line) {
+      @needed.add(loan.line)
+      @lent.get_or_insert(loan.source, []).push(loan.line)
     }
   }
 }

@@ -95,7 +95,8 @@ pub fn PartForms.new(
 ) -> PartForms {
   claim every entry in language.entries { result.is_true_of(entry, language, lenders, inventory) }
 
-  needed = with_parts(language, wanted)
+  var needed = Set.of(wanted.map(entry => entry.line))
+  add_parts(language.entries, edit needed)
   var known = PartForms { by_line: Map() }
   for done, entry in language.entries {
     invariant every later in language.entries[done..] { not known.by_line.has(later.line) }
@@ -198,14 +199,11 @@ fn PartForms.form_at(
   derive(language, entry, @parts_of(entry), year, inventory).outcome()
 }
 
-// Returns the lines of the wanted words, and of all that they were coined from.
-fn with_parts(language: Language, wanted: [Frozen<Entry>]) -> Set<Int> {
-  var lines = Set.of(wanted.map(entry => entry.line))
-  for entry in reverse language.entries {
+// `lines` has some of the words. This adds all that they were coined from, at any remove.
+pub fn add_parts(entries: [Frozen<Entry>], edit lines: Set<Int>) {
+  for entry in reverse entries {
     if entry.origin is :coined(coinage) and lines.has(entry.line) {
       lines.extend(coinage.quoted_lines())
     }
   }
-
-  lines
 }
