@@ -1,7 +1,9 @@
-// Reads the notation for features, sounds and classes, on which the rest of a file builds.
+// Reads the notation for names, years, features, sounds and classes, on which the rest of a file
+// builds.
 import bitset { BitSet }
-import ./lines { Line }
 import ./accents { Alphabet }
+import ./languages { Year }
+import ./lines { Line }
 import ./patterns { Item, Variable }
 import ./sounds { Feature, Inventory, Sound, SoundId, Taken, Value, find_value, unset, with_values }
 import ./words { Position }
@@ -30,6 +32,12 @@ pub fn read_name(edit line: Line, what: Str) -> Text {
   name = line.eat_while(char => is_name_char(char))
   if name.is_empty() or name.starts_with("-") { fail line.error_at(start, "expected {what}") }
   name
+}
+
+pub fn read_year(edit line: Line) -> Year {
+  start = line.token_start()
+  line.eat_while(char => char is not ' ' | ':').to_int()
+    else fail line.error_at(start, "expected a year, such as 400 or -1200")
 }
 
 // Reads `voiced`, or `place: labial velar`.
