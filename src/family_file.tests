@@ -1,4 +1,5 @@
 import ./samples
+import ./syllables { StressRule }
 
 fn mistake(text: Str) -> Text {
   _ = read_family(text) catch e { return "{e.line}:{e.column}: {e.message}" }

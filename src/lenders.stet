@@ -1,7 +1,7 @@
 // Finds the languages that words are borrowed from, whether or not they're shown.
 import ./languages { Entry, Family, Language }
-import ./sounds { Inventory }
 import ./part_forms { Lender, PartForms, add_parts }
+import ./sounds { Inventory }
 
 // A source is written above its borrower. So going down the file, a lender's own lenders are always
 // known already, and each is worked out only once.

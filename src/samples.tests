@@ -1,10 +1,10 @@
 // A small inventory that tests share.
-import ./lines { Line }
 import ./family_file { FamilyFile, read_family }
+import ./lines { Line }
 import ./notation { Names }
 import ./syllables { Prosody, StressRule }
-import ./words { Word }
 import ./word_notation { read_spelling }
+import ./words { Word }
 
 const features = [
   "kind: consonant vowel",

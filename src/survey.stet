@@ -2,8 +2,8 @@
 import ./history { Form, History }
 import ./languages { Entry, Family, Language }
 import ./lenders { find_lenders }
-import ./sounds { Inventory }
 import ./part_forms { Lender, PartForms }
+import ./sounds { Inventory }
 import ./words { Word }
 
 // `entries` has the words that were asked for, and `outcomes` is keyed by their lines. A word
