@@ -25,7 +25,7 @@ spec fn Search.is_chart_of(self, environment: Environment, chart: Chart) -> Bool
 }
 
 spec fn Search.are_charted(self, environments: [Environment], charts: [Chart]) -> Bool {
-  charts.size <= environments.size
+  charts.size == environments.size
     and every index, chart in charts { @is_chart_of(environments[index], chart) }
 }
 
@@ -125,7 +125,6 @@ fn Search.chart_term(self, term: Term, direction: Direction, ends: [Bool]) -> Li
 
 // Returns whether the next sound from `gap` suits the item, and has a marked gap beyond it.
 fn Search.steps_to(self, marks: [Bool], item: Item, direction: Direction, gap: Size) -> Bool {
-  if gap == @edge(direction) { return false }
-  (at, beyond) = if direction is :left { (gap - 1, gap - 1) } else { (gap, gap + 1) }
+  (at, beyond) = @next_sound(gap, direction) else return false
   marks[beyond] and @suits(item, at)
 }

@@ -1,16 +1,15 @@
 // Matches a whole pattern, with the help of charts where they pay.
 part of patterns
 
-// Tries one pattern at any place in one word. Unless the lists are empty, they have a chart for
-// each of the pattern's environments and exceptions.
-pub type Matcher {
-  pattern: read Pattern,
-  search: Search,
-  environment_charts: List<Chart>,
-  exception_charts: List<Chart>,
-}
-  claim @search.are_charted(@pattern.environments, @environment_charts)
-  claim @search.are_charted(@pattern.exceptions, @exception_charts)
+// Tries one pattern at any place in one word.
+pub type Matcher { pattern: read Pattern, search: Search, charts: Charts? }
+  claim if @charts is some(charts) {
+    @search.are_charted(@pattern.environments, charts.environments)
+      and @search.are_charted(@pattern.exceptions, charts.exceptions)
+  }
+
+// Has a chart for each of a pattern's environments and exceptions.
+data Charts { environments: List<Chart>, exceptions: List<Chart> }
 
 // A word with fewer sounds than this is quicker to search without charts.
 const long_word = 16
@@ -22,15 +21,15 @@ pub inline fn Pattern.matcher(self, word: Word, inventory: Inventory) -> Matcher
 
   search = Search { word, inventory }
   if word.sounds.size < long_word or not (has_star(@environments) or has_star(@exceptions)) {
-    return Matcher { pattern: self, search, environment_charts: [], exception_charts: [] }
+    return Matcher { pattern: self, search, charts: none }
   }
 
-  Matcher {
-    pattern: self,
-    search,
-    environment_charts: @environments.map(each => search.chart(each)),
-    exception_charts: @exceptions.map(each => search.chart(each)),
+  charts = Charts {
+    environments: @environments.map(each => search.chart(each)),
+    exceptions: @exceptions.map(each => search.chart(each)),
   }
+
+  Matcher { pattern: self, search, charts }
 }
 
 fn has_star(environments: [Environment]) -> Bool {
@@ -81,17 +80,30 @@ pub fn Matcher.match_at(self, start: Size) -> Bindings? {
   }
 
   for which, environment in @pattern.environments {
-    chart = @environment_charts.get(which)
+    chart = @charts?.environments[which]
     for index, fit in @search.fits(environment, chart, start, end, bindings) {
       invariant index == 0 or is_blocked
 
-      if not @search.fits_any(@pattern.exceptions, @exception_charts, start, end, fit) {
-        return fit
-      }
+      if not @fits_an_exception(start, end, fit) { return fit }
     }
   }
 
   none
+}
+
+fn Matcher.fits_an_exception(self, start: Size, end: Size, bindings: Bindings) -> Bool {
+  proved require start <= end <= @search.word.sounds.size
+  claim result == any full: Bindings {
+    extends(full, bindings)
+      and any each in @pattern.exceptions { @search.surrounds(each, start, end, full) }
+  }
+
+  for which, exception in @pattern.exceptions {
+    chart = @charts?.exceptions[which]
+    if not @search.fits(exception, chart, start, end, bindings).is_empty() { return true }
+  }
+
+  false
 }
 
 // Returns the bindings for each way in which the environment surrounds start..end.
@@ -117,28 +129,11 @@ inline fn Search.fits(
   known =
     chart else return @follow_both(environment.before, environment.after, start, end, bindings)
   if not known.before.may_fit[start] or not known.after.may_fit[end] { return [] }
+
+  // A side that's certain is now known to fit. It has no variables, so following it could neither
+  // add a binding nor rule one out, and it's safe to leave out its terms.
   if known.before.is_certain and known.after.is_certain { return [bindings] }
-  before = if known.before.is_certain { environment.before[..0] } else { environment.before[..] }
-  after = if known.after.is_certain { environment.after[..0] } else { environment.after[..] }
+  before: [Term] = if known.before.is_certain { [] } else { environment.before }
+  after: [Term] = if known.after.is_certain { [] } else { environment.after }
   @follow_both(before, after, start, end, bindings)
-}
-
-fn Search.fits_any(
-  self,
-  environments: [Environment],
-  charts: [Chart],
-  start: Size,
-  end: Size,
-  bindings: Bindings,
-) -> Bool {
-  proved require start <= end <= @word.sounds.size, @are_charted(environments, charts)
-  claim result == any full: Bindings {
-    extends(full, bindings) and any each in environments { @surrounds(each, start, end, full) }
-  }
-
-  for index, environment in environments {
-    if not @fits(environment, charts.get(index), start, end, bindings).is_empty() { return true }
-  }
-
-  false
 }

@@ -9,6 +9,7 @@ spec fn leads_to(ways: [Progress], gap: Int, full: Bindings) -> Bool {
   any way in ways { way.gap == gap and extends(full, way.bindings) }
 }
 
+// Returns the bindings for each way in which both sides fit around start..end.
 fn Search.follow_both(
   self,
   before: [Term],
@@ -168,9 +169,16 @@ fn Search.edge(self, direction: Direction) -> Size {
   if direction is :left { 0 } else { @word.sounds.size }
 }
 
+// Returns the position of the next sound from a gap, and the gap beyond it, unless the word ends.
+inline fn Search.next_sound(self, gap: Size, direction: Direction) -> (Size, Size)? {
+  match direction {
+    :left => if gap > 0 { (gap - 1, gap - 1) } else { none }
+    :right => if gap < @word.sounds.size { (gap, gap + 1) } else { none }
+  }
+}
+
 fn Search.step(self, item: Item, direction: Direction, way: Progress) -> Progress? {
-  if way.gap == @edge(direction) { return none }
-  (at, gap) = if direction is :left { (way.gap - 1, way.gap - 1) } else { (way.gap, way.gap + 1) }
+  (at, gap) = try @next_sound(way.gap, direction)
   Progress { gap, bindings: try @bind(item, at, way.bindings) }
 }
 
