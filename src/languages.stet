@@ -157,7 +157,7 @@ pub fn Language.exists_in(self, year: Year) -> Bool {
 
 // Returns how many changes are over by the end of a year.
 pub fn Language.changes_until(self, year: Year) -> Size {
-  @changes.find_where(change => change.year > year) else @changes.size
+  @changes.partition_point(change => change.year <= year)
 }
 
 // Returns the prosody that's in force once the first `count` changes have run.

@@ -1,8 +1,8 @@
 // Lays out what a survey found, for a terminal.
 import unicode
-import ./history { Form }
+import ./history { Form, History }
 import ./homophones { Cause, find_homophones }
-import ./languages { Change, Entry, Fate, Language, Origin, Year }
+import ./languages { Change, Entry, Fate, Language, Origin, Stage, Year }
 import ./sound_change { Problem }
 import ./sounds { Inventory }
 import ./survey { Column, Survey }
@@ -57,52 +57,93 @@ pub fn word_history(survey: Survey, entry: Entry) -> Text {
   "{entry.meaning}\n{unicode.format_table(rows.map(row => [""] + row), [:left, :left, :right])}"
 }
 
-// Each row has a language, a year, a form and what led to it. An ancestor that has a column of its
-// own is left out, since its steps are listed there.
+// Each row has a language, a year, a form and what led to it.
 fn history_rows(survey: Survey, column: Column, entry: Entry) -> List<List<Text>> {
-  language = column.language
-  history = column.history(entry, survey.inventory)
-  changes = language.changes[history.missed..history.missed + history.forms.size - 1]
-  var stages = language.ancestors + [language.stage]
-  home = stages.find_where(stage => stage.name == entry.home) else panic("words are inherited")
+  stages = stages_of(entry, column.language)
 
   // A branch that splits off after a loss adds nothing to what the language that lost it lists.
+  if is_listed_elsewhere(stages[stages.size - 1], column, survey) { return [] }
+
+  history = column.history(entry, survey.inventory)
+  life = Life { entry, language: column.language, history, inventory: survey.inventory }
+  var rows = List<List<Text>>()
+  for index, stage in stages {
+    if is_listed_elsewhere(stage, column, survey) { continue }
+    if index == 0 {
+      life.add_rows(
+        stage,
+        entry.arrival,
+        describe_origin(column, entry, survey.inventory),
+        edit rows,
+      )
+    } else {
+      life.add_rows(stage, stage.split, "from {stages[index - 1].name}", edit rows)
+    }
+  }
+
+  rows
+}
+
+// Returns the part of a line of descent that has a word: from its home, as far as any loss.
+fn stages_of(entry: Entry, language: Language) -> List<Stage> {
+  var stages = language.ancestors + [language.stage]
   if language.fates_of(entry).last() is some(fate) and fate.kind is :loss {
-    if fate.home != language.name() and survey.shows(fate.home) { return [] }
     last = stages.find_where(stage => stage.name == fate.home) else panic("fates are inherited")
     stages.truncate(last + 1)
   }
 
-  var rows = List<List<Text>>(), done = 0
-  for index in home..stages.size {
-    stage = stages[index]
-    (year, cause): (Int?, Text) = if index > home {
-      (stage.split, "from {stages[index - 1].name}")
-    } else {
-      (entry.arrival, describe_origin(column, entry, survey.inventory))
-    }
+  home = stages.find_where(stage => stage.name == entry.home) else panic("words are inherited")
+  stages.remove_range(0, home)
+  stages
+}
 
-    first = history.forms[done].spell(survey.inventory)
-    var steps = List<Step>()
-    while changes.get(done) is some(change) and change.home == stage.name {
-      done += 1
-      if history.forms[done] != history.forms[done - 1] {
-        steps.push(change_step(change, history.forms[done], survey.inventory))
-      }
-    }
+// An ancestor that has a column of its own lists its steps there.
+fn is_listed_elsewhere(stage: Stage, column: Column, survey: Survey) -> Bool {
+  stage.name != column.language.name() and survey.shows(stage.name)
+}
 
-    for fate in language.fates_of(entry).filter(fate => fate.home == stage.name) {
-      form = history.after(language.changes_until(fate.year)) else panic("the word was there")
-      steps.push(fate_step(fate, form, survey.inventory))
-    }
+// One word's history in one language and its ancestors.
+data Life {
+  entry: read Entry,
+  language: read Language,
+  history: History,
+  inventory: read Inventory,
+}
 
-    if stage.name != language.name() and survey.shows(stage.name) { continue }
-    rows.push([stage.name, year.map(it => "{it}") else "", first, cause])
-    steps.sort_by(step => step.year)  // This leaves a year's changes first.
-    for step in take steps { rows.push(["", "{step.year}", step.form, step.cause]) }
+// Adds a row for how the word came into a stage in a year, and one for each of its steps there.
+fn Life.add_rows(self, stage: Stage, year: Year?, take cause: Text, edit rows: List<List<Text>>) {
+  first = if year is some(date) { @language.changes_until(date) } else { 0 }
+  spelled = @form_after(first).spell(@inventory)
+  rows.push([stage.name, year.map(it => "{it}") else "", spelled, cause])
+
+  var steps = @change_steps(stage, first)
+  steps.append(@fate_steps(stage))
+  steps.sort_by(step => step.year)  // This leaves a year's changes first.
+  for step in take steps { rows.push(["", "{step.year}", step.form, step.cause]) }
+}
+
+// Returns a step for each of a stage's changes that altered the word, from the one at `first`.
+fn Life.change_steps(self, stage: Stage, first: Size) -> List<Step> {
+  var steps = List<Step>()
+  for index in first..@history.missed + @history.forms.size - 1 {
+    change = @language.changes[index]
+    if change.home != stage.name { break }
+    form = @form_after(index + 1)
+    if form != @form_after(index) { steps.push(change_step(change, form, @inventory)) }
   }
 
-  rows
+  steps
+}
+
+fn Life.fate_steps(self, stage: Stage) -> List<Step> {
+  @language.fates_of(@entry).filter(fate => fate.home == stage.name).map(fate => {
+    fate_step(fate, @form_after(@language.changes_until(fate.year)), @inventory)
+  })
+}
+
+// Returns the word once the language's first `count` changes have run.
+fn Life.form_after(self, count: Size) -> read Frozen<Form> {
+  @history.forms[count - @history.missed]
 }
 
 fn describe_origin(column: Column, entry: Entry, inventory: Inventory) -> Text {
