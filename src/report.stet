@@ -2,7 +2,7 @@
 import unicode
 import ./history { Form, History }
 import ./homophones { Cause, find_homophones }
-import ./languages { Change, Entry, Fate, Language, Origin, Stage, Year }
+import ./languages { Change, Entry, Fate, Language, Origin, Part, Stage, Year }
 import ./sound_change { Problem }
 import ./sounds { Inventory }
 import ./survey { Column, Survey }
@@ -16,7 +16,8 @@ pub fn cognate_table(survey: Survey) -> Text {
     var row: List<Text> = [entry.meaning]
     for column in survey.columns { row.push(cell(column, entry, survey.inventory)) }
     if entry.arrival is some(year) {
-      row.push("{how_it_came(entry.origin)} by {entry.home}{from_where(entry.origin)} in {year}")
+      Arrival { verb, from } = how_it_came(entry.origin)
+      row.push("{verb} by {entry.home}{from} in {year}")
     }
 
     rows.push(row)
@@ -25,15 +26,13 @@ pub fn cognate_table(survey: Survey) -> Text {
   unicode.format_table(rows, [])
 }
 
-// This is only for a word that has a date.
-table how_it_came(origin: Origin) -> Str {
-  :spelled(_) or :borrowed(_) => "borrowed"
-  :coined(_)                  => "coined"
-}
+// What all three reports say of how a word came, if it has a date.
+data Arrival { verb: Str, from: Text = "" }
 
-table from_where(origin: Origin) -> Text {
-  :borrowed(loan) => " from {loan.source}"
-  else            => ""
+table how_it_came(origin: Origin) -> Arrival {
+  :spelled(_)     => Arrival { verb: "borrowed" }
+  :borrowed(loan) => Arrival { verb: "borrowed", from: " from {loan.source}" }
+  :coined(_)      => Arrival { verb: "coined" }
 }
 
 fn cell(column: Column, entry: Entry, inventory: Inventory) -> Text {
@@ -69,16 +68,13 @@ fn history_rows(survey: Survey, column: Column, entry: Entry) -> List<List<Text>
   var rows = List<List<Text>>()
   for index, stage in stages {
     if is_listed_elsewhere(stage, column, survey) { continue }
-    if index == 0 {
-      life.add_rows(
-        stage,
-        entry.arrival,
-        describe_origin(column, entry, survey.inventory),
-        edit rows,
-      )
+    (year, cause): (Year?, Text) = if index == 0 {
+      (entry.arrival, describe_origin(column, entry, survey.inventory))
     } else {
-      life.add_rows(stage, stage.split, "from {stages[index - 1].name}", edit rows)
+      (stage.split, "from {stages[index - 1].name}")
     }
+
+    life.add_rows(stage, year, cause, edit rows)
   }
 
   rows
@@ -146,26 +142,27 @@ fn Life.form_after(self, count: Size) -> read Frozen<Form> {
   @history.forms[count - @history.missed]
 }
 
+// Says how a word came, and adds the forms that it was made from.
 fn describe_origin(column: Column, entry: Entry, inventory: Inventory) -> Text {
-  if entry.origin is :borrowed(loan) {
-    form = column.part_forms.parts_of(entry)[0]
-    return "borrowed from {loan.source} {form.spell(inventory)} \"{loan.name}\""
+  if entry.arrival is none { return "" }
+  Arrival { verb, from } = how_it_came(entry.origin)
+  forms = column.part_forms.parts_of(entry)
+  match entry.origin {
+    :spelled(_) => verb
+    :borrowed(loan) => "{verb}{from} {forms[0].spell(inventory)} \"{loan.name}\""
+    :coined(coinage) => {
+      parts =
+        List.filled_by(forms.size, at => describe_part(coinage.parts[at], forms[at], inventory))
+      "{verb} from {parts.join(" + ")}"
+    }
   }
+}
 
-  :coined(coinage) = entry.origin else return if entry.arrival is none { "" } else { "borrowed" }
-  var parts = List<Text>()
-  for index, form in column.part_forms.parts_of(entry) {
-    part = coinage.parts[index]
-    parts.push(
-      if part.kind is :quoted(_) {
-        "{part.written} ({form.spell(inventory)})"
-      } else {
-        part.written
-      }
-    )
+fn describe_part(part: Part, form: Form, inventory: Inventory) -> Text {
+  match part.kind {
+    :spelled(_) => part.written
+    :quoted(_) => "{part.written} ({form.spell(inventory)})"
   }
-
-  "coined from {parts.join(" + ")}"
 }
 
 data Step { year: Year, form: Text, cause: Text }
@@ -213,7 +210,7 @@ pub fn homophone_lists(survey: Survey) -> Text {
 fn since(cause: Cause, language: Language) -> Text {
   match cause {
     :always_alike => "from the start"
-    :arrival(entry) => "since \"{language.meaning_of(entry)}\" was {how_it_came(entry.origin)}"
+    :arrival(entry) => "since \"{language.meaning_of(entry)}\" was {how_it_came(entry.origin).verb}"
     :change(change) => "since {label(change)}"
   }
 }
