@@ -4,7 +4,7 @@ import unicode
 data Symbol { composed: Text, decomposed: Text }
 
 // `has_accents` says whether any symbol could merge with the one before it.
-pub type Alphabet { symbols: List<Symbol>, has_accents: Bool }
+pub type Alphabet { symbols: List<Symbol>, pub readonly has_accents: Bool }
 
 pub fn Alphabet.new() -> Alphabet { Alphabet { symbols: [], has_accents: false } }
 

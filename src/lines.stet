@@ -9,13 +9,16 @@ import ./accents { Alphabet }
 
 pub data Mistake { line: Int, column: Int, message: Text }
 
-// `at` is the byte offset of what's yet to be read.
-pub type Line { pub readonly number: Int, text: Text, at: Size }
+// `at` is the byte offset of what's yet to be read. Unless `is_split`, the text is in NFC.
+pub type Line { pub readonly number: Int, text: Text, at: Size, is_split: Bool }
 
 // Leaves out any comment. Fails if what's left has a control character.
 pub fn Line.new(written: Str, number: Int = 1) -> Line {
-  text = unicode.nfc(written.cut(';').0).replace("\t", " ").replace("\u{a0}", " ")
-  line = Line { number, text: if text.is_blank() { "" } else { text.trim_end() }, at: 0 }
+  var text = unicode.nfc(written.cut(';').0)
+  if text.has('\t') { text = text.replace("\t", " ") }
+  if not text.is_ascii() { text = text.replace("\u{a0}", " ") }
+  text.truncate(if text.is_blank() { 0 } else { text.trim_end().size })
+  line = Line { number, text, at: 0, is_split: false }
   if unicode.char_indices(line.text).first_where(((_, char)) => char.is_unsafe_to_print())
       is some((at, _)) {
     fail line.error_at(at, "there's a control character here")
@@ -26,10 +29,16 @@ pub fn Line.new(written: Str, number: Int = 1) -> Line {
 
 // Encodes the rest of the line so that the alphabet's symbols can be read from it.
 pub fn Line.split_accents(edit self, alphabet: Alphabet) {
+  if not alphabet.has_accents { return }
   @text = @text[..@at] + alphabet.split_accents(@unread())
+  @is_split = true
 }
 
 fn Line.unread(self) -> Str { @text[@at..] }
+
+fn Line.composed(self, piece: Str) -> Text {
+  if @is_split { unicode.nfc(piece) } else { piece }
+}
 
 pub fn Line.offset(self) -> Size { @at }
 pub fn Line.is_at_end(self) -> Bool { @at == @text.size }
@@ -40,10 +49,10 @@ pub fn Line.starts_with(self, expected: Str) -> Bool { @unread().starts_with(exp
 pub fn Line.peek_symbol(self, alphabet: Alphabet) -> Size? { alphabet.longest(@unread()) }
 
 // Returns what comes before the next `end`, or else all the rest.
-pub fn Line.peek_until(self, end: Ascii) -> Text { unicode.nfc(@unread().cut(end).0) }
+pub fn Line.peek_until(self, end: Ascii) -> Text { @composed(@unread().cut(end).0) }
 
 // Returns what has been read since an offset.
-pub fn Line.text_since(self, start: Size) -> Text { unicode.nfc(@text[start..@at]) }
+pub fn Line.text_since(self, start: Size) -> Text { @composed(@text[start..@at]) }
 
 pub fn Line.eat(edit self, expected: Str) -> Bool {
   is_next = @starts_with(expected)
@@ -61,6 +70,12 @@ pub fn Line.eat_while(edit self, accepts: fn(Char) -> Bool) -> Text {
 pub fn Line.eat_until(edit self, end: Ascii) -> Text {
   start = @at
   @at += @unread().find_or_end(end)
+  @text_since(start)
+}
+
+pub fn Line.eat_rest(edit self) -> Text {
+  start = @at
+  @at = @text.size
   @text_since(start)
 }
 
@@ -109,6 +124,6 @@ pub fn Line.expect_end(edit self) {
 pub fn Line.error(self, message: Str) -> Mistake { @error_at(@at, message) }
 
 pub fn Line.error_at(self, offset: Size, message: Str) -> Mistake {
-  column = unicode.nfc(@text[..offset]).char_count() + 1
-  Mistake { line: @number, column, message: unicode.nfc(message) }
+  column = @composed(@text[..offset]).char_count() + 1
+  Mistake { line: @number, column, message: @composed(message) }
 }

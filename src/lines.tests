@@ -6,7 +6,7 @@ fn alphabet_of(symbols: [Str]) -> Alphabet {
 
 test "a line has no comment, and its tabs are spaces" {
   var line = Line("\tword\u{a0}pa ; note")
-  expect line.eat_while(_ => true) == " word pa"
+  expect line.eat_rest() == " word pa"
   expect Line(each("", " \t; note", "\u{2003}\u{c}")).is_at_end()
 }
 

@@ -138,7 +138,10 @@ pub fn Names.read_named(self, edit line: Line) -> Class {
   if line.eat("\{") { return @read_list(edit line) }
   sound_size =
     line.peek_symbol(@inventory.alphabet).map(id => @inventory.sounds[id].symbol.size) else 0
-  longer = @classes.keys().filter(name => name.size > sound_size and line.starts_with(name))
+  longer = @classes.filter_map((name, _) => {
+    if name.size > sound_size and line.starts_with(name) { some(name) } else { none }
+  })
+
   if longer.max_by(name => name.size) is some(name) {
     _ = line.eat(name)
     return @classes[name]

@@ -89,7 +89,7 @@ fn read_first_meaning(edit line: Line) -> Text {
 // Reads the rest of the line.
 fn read_meaning(edit line: Line) -> Text {
   _ = line.token_start()
-  meaning = line.eat_while(_ => true)
+  meaning = line.eat_rest()
   if meaning.is_empty() { fail line.error("expected the word's meaning") }
   meaning
 }
